@@ -1,0 +1,15 @@
+# Notes
+
+## Open questions
+- **Does "short" ask for letters?** It's taken to mean that defaults are left out. A written list uses full names, as in `--jobs=4`, and never letters or abbreviations, so it keeps its meaning if the table later gains an option.
+- **Is `--log` an abbreviation when the table has both `--log` and `--log-level`?** It's taken as a full name and accepted, since `--log` could otherwise never be given.
+- **When do two options conflict?** When both end up different from their defaults. A record doesn't say what was typed, so a rule about typing couldn't be applied to an edited one.
+- **May subcommands have subcommands?** The spec doesn't ask for that, and there's one level.
+
+## Rules that must always hold
+1. A written argument list parses back to the same record, even when values are empty or begin with a dash.
+2. A written argument list leaves out every option that has its default.
+3. A record is written in full or refused. Nothing in it is dropped or cut short on its way to a worker.
+4. An abbreviation is accepted only if it fits exactly one option.
+5. A suggested spelling is never applied automatically.
+6. A parsed record has a value of the right type and range for every option, and no conflict, so it can always be written again.

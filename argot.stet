@@ -1,0 +1,1 @@
+// Parses argument lists into typed records, and writes records back as short argument lists.
