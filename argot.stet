@@ -1,1 +1,3 @@
 // Parses argument lists into typed records, and writes records back as short argument lists.
+
+import ./src/table

@@ -1,0 +1,53 @@
+// One row of a caller's table, and the values that it may hold.
+
+// The numbers from `min` to `max`, including both.
+pub data Bounds { min: Int, max: Int }
+
+pub type Kind =
+  // On or off.
+  | flag
+  // A number from 0 to this limit, which goes up by one each time that the option is given.
+  | count(Int)
+  | number(Bounds)
+  // Any bytes but zero. They needn't be UTF-8, since file names aren't.
+  | text
+  // One of these words.
+  | choice(List<Text>)
+  // A text for each time that the option is given.
+  | list
+
+pub type Value =
+  // No number, text or choice. An option may be unset only if that's its default.
+  | unset
+  | flag(Bool)
+  // The value of a number or a count.
+  | number(Int)
+  | text(List<u8>)
+  // An index into the option's words.
+  | choice(Size)
+  | list(List<List<u8>>)
+
+pub data Option {
+  // The long name, without its dashes.
+  name: Text,
+  kind: Kind,
+  default_value: Value,
+}
+
+// A C string ends at its first zero byte, so an argument that had one would be cut short.
+pub fn can_be_passed(bytes: [u8]) -> Bool { not bytes.has(0) }
+
+pub fn Option.allows(self, value: Value) -> Bool {
+  match value {
+    :unset => @default_value is :unset and @kind is :number(_) | :text | :choice(_)
+    :flag(_) => @kind is :flag
+    :number(number) => match @kind {
+      :count(limit) => 0 <= number <= limit
+      :number(bounds) => bounds.min <= number <= bounds.max
+      else => false
+    }
+    :text(text) => @kind is :text and can_be_passed(text)
+    :choice(index) => @kind is :choice(words) and index < words.size
+    :list(items) => @kind is :list and items.all(item => can_be_passed(item))
+  }
+}

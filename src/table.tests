@@ -1,0 +1,42 @@
+import ./option { Bounds, Kind, Value }
+
+fn flag(name: Str) -> Option { Option { name, kind: :flag, default_value: :flag(false) } }
+
+fn accepts(kind: Kind, default_value: Value) -> Bool {
+  _ = Table([Option { name: "x", kind, default_value }]) catch _ { return false }
+  true
+}
+
+test "a table may be empty, and a name may be the start of another" {
+  expect Table([]) succeeds
+  expect Table([flag("log"), flag("log-level"), flag("no"), flag("größe")]) succeeds
+}
+
+test "a name that couldn't be typed, or would have two meanings, is refused" {
+  name = each("", "-x", "a=b", "a\0", "no-cache", "first")
+  expect Table([flag("first"), flag(name)]) fails Problem { reason: :bad_table, option: 1, .. }
+}
+
+test accepts {
+  :flag, :flag(true)                             => true
+  :flag, :unset                                  => false
+  :flag, :number(0)                              => false
+  :count(3), :number(3)                          => true
+  :count(3), :number(4)                          => false
+  :count(3), :number(-1)                         => false
+  :count(3), :unset                              => false
+  :number(Bounds { min: 1, max: 1 }), :number(1) => true
+  :number(Bounds { min: 1, max: 9 }), :number(0) => false
+  :number(Bounds { min: 1, max: 9 }), :unset     => true
+  :number(Bounds { min: 1, max: 0 }), :unset     => false
+  :text, :text([])                               => true
+  :text, :text([0])                              => false
+  :choice(["a", ""]), :choice(1)                 => true
+  :choice(["a", "b"]), :choice(2)                => false
+  :choice(["a", "a"]), :unset                    => false
+  :choice(["a\0"]), :unset                       => false
+  :choice([]), :unset                            => false
+  :list, :list([[], ['-']])                      => true
+  :list, :list([[0]])                            => false
+  :list, :unset                                  => false
+}
