@@ -1,5 +1,7 @@
 // One row of a caller's table, and the values that it may hold.
 
+import ./problem { quoted }
+
 // The numbers from `min` to `max`, including both.
 pub data Bounds { min: Int, max: Int }
 
@@ -49,5 +51,16 @@ pub fn Option.allows(self, value: Value) -> Bool {
     :text(text) => @kind is :text and can_be_passed(text)
     :choice(index) => @kind is :choice(words) and index < words.size
     :list(items) => @kind is :list and items.all(item => can_be_passed(item))
+  }
+}
+
+// What the option allows, worded for a message.
+pub fn Option.wanted(self) -> Text {
+  match @kind {
+    :flag => "on or off"
+    :count(limit) => "a count from 0 to {limit}"
+    :number(bounds) => "a whole number from {bounds.min} to {bounds.max}"
+    :text | :list => "text with no zero byte"
+    :choice(words) => "one of {words.map(word => quoted(word)).join(", ")}"
   }
 }

@@ -3,6 +3,12 @@
 pub type Reason =
   // The table can't be used.
   | bad_table
+  | unknown_option
+  | missing_value
+  // A flag was given a value.
+  | unexpected_value
+  // A value isn't of its option's type, or is out of range.
+  | bad_value
 
 // Why a call was refused.
 pub data Problem {
@@ -11,6 +17,8 @@ pub data Problem {
   message: Text,
   // The option that it's about, as an index into the table's options.
   option: Size? = none,
+  // The argument that it's about, as an index into the list that was parsed.
+  argument: Size? = none,
 }
 
 Problem is Shown {

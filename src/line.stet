@@ -1,0 +1,12 @@
+// What an argument list says, apart from how it's spelled. A Line is the halfway point in both
+// directions: arguments are read into one, and a record is worked out from that.
+
+import ./option { Value }
+
+// What one mention of an option does to it.
+pub type Change = set(Value)
+
+// `option` is an index into the table's options.
+pub data Setting { option: Size, change: Change }
+
+pub data Line { settings: List<Setting> = [], operands: List<List<u8>> = [] }

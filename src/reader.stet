@@ -1,0 +1,103 @@
+// Reads an argument list into a Line.
+
+import ./line { Change, Line, Setting }
+import ./lookup
+import ./option { Option, Value, can_be_passed }
+import ./problem { Problem, Reason, quoted }
+import ./table { Table }
+
+type Reader {
+  line: Line = Line {},
+  // The option whose value is the next argument, whatever that looks like.
+  waiting: Size? = none,
+  // Whether `--` has been seen.
+  options_ended: Bool = false,
+}
+
+pub fn read_line(table: Table, arguments: [[u8]]) -> Line fails Problem {
+  var reader = Reader {}
+  for at, argument in arguments {
+    reader.read(table, argument) catch problem { fail Problem { ..problem, argument: at } }
+  }
+
+  if reader.waiting is some(index) {
+    problem = refusal(table, index, :missing_value, "needs a value")
+    fail Problem { ..problem, argument: arguments.size - 1 }
+  }
+
+  reader.line
+}
+
+fn Reader.read(edit self, table: Table, argument: [u8]) fails Problem {
+  if @waiting is some(index) {
+    @line.settings.push(with_value(table, index, argument))
+    @waiting = none
+  } else if @options_ended or not looks_like_option(argument) {
+    @read_operand(argument)
+  } else if argument == "--" {
+    @options_ended = true
+  } else if argument[1] == '-' {
+    @read_long(table, argument[2..])
+  } else {
+    fail Problem { reason: :unknown_option, message: "unknown option {quoted(argument)}" }
+  }
+}
+
+// A dash by itself is an operand, which usually stands for standard input.
+pub fn looks_like_option(argument: [u8]) -> Bool { argument.size >= 2 and argument[0] == '-' }
+
+fn Reader.read_operand(edit self, operand: [u8]) fails Problem {
+  if not can_be_passed(operand) {
+    fail Problem { reason: :bad_value, message: "operand {quoted(operand)} has a zero byte" }
+  }
+
+  @line.operands.push(operand)
+}
+
+// Reads `name` or `name=value`.
+fn Reader.read_long(edit self, table: Table, body: [u8]) fails Problem {
+  (name, value) = body.cut('=')
+  index = lookup.find_option(table, name)
+  if value is some(text) {
+    @line.settings.push(with_value(table, index, text))
+  } else {
+    @read_bare(table, index)
+  }
+}
+
+// Reads an option that has no value attached.
+fn Reader.read_bare(edit self, table: Table, index: Size) {
+  if table.options[index].kind is :flag {
+    @line.settings.push(Setting { option: index, change: :set(:flag(true)) })
+  } else {
+    @waiting = index
+  }
+}
+
+fn with_value(table: Table, index: Size, text: [u8]) -> Setting fails Problem {
+  option = table.options[index]
+  if option.kind is :flag {
+    fail refusal(table, index, :unexpected_value, "takes no value")
+  }
+
+  change = change_for(option, text)
+    else fail refusal(table, index, :bad_value, "needs {option.wanted()}, not {quoted(text)}")
+  Setting { option: index, change }
+}
+
+// Returns none if the option doesn't allow the value that `text` spells.
+fn change_for(option: Option, text: [u8]) -> Change? {
+  value: Value = match option.kind {
+    :flag => return none
+    :count(_) | :number(_) => :number(try text.to_int())
+    :text => :text(text)
+    :choice(words) => :choice(try words.find_where(word => word.bytes == text))
+    :list => :list([text])
+  }
+
+  if option.allows(value) { :set(value) } else { none }
+}
+
+fn refusal(table: Table, index: Size, reason: Reason, complaint: Str) -> Problem {
+  Problem { reason, message: "--{table.options[index].name} {complaint}", option: index }
+}

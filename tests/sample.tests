@@ -1,0 +1,44 @@
+// A batch runner's table, and helpers for the tests that use it.
+
+import /argot
+import /src/option { Bounds, Option, Value }
+import /src/problem { Problem }
+import /src/record { Record }
+import /src/table { Table }
+
+pub fn flag(name: Str) -> Option { Option { name, kind: :flag, default_value: :flag(false) } }
+
+pub fn text(bytes: [u8]) -> Value { :text(bytes) }
+
+pub fn list(items: [[u8]]) -> Value { :list(owned(items)) }
+
+pub fn owned(items: [[u8]]) -> List<List<u8>> { items.map(item => copy item) }
+
+pub fn batch_table() -> Table {
+  any_int = Bounds { min: Int.min_value(), max: Int.max_value() }
+  Table([
+    Option { name: "verbose", kind: :count(3), default_value: :number(0) },
+    flag("quiet"),
+    Option { name: "color", kind: :flag, default_value: :flag(true) },
+    Option { name: "jobs", kind: :number(Bounds { min: 1, max: 64 }), default_value: :number(1) },
+    Option { name: "offset", kind: :number(any_int), default_value: :unset },
+    Option { name: "log", kind: :text, default_value: :unset },
+    Option { name: "log-level", kind: :choice(["info", "debug"]), default_value: :choice(0) },
+    Option { name: "prefix", kind: :text, default_value: text("out-") },
+    Option { name: "env", kind: :list, default_value: list(["LANG=C"]) },
+  ])
+}
+
+pub fn parse(arguments: [[u8]]) -> Record { argot.parse(batch_table(), arguments) }
+
+pub fn index_of(name: Str) -> Size {
+  batch_table().options.find_where(option => option.name == name) else panic("no option {name}")
+}
+
+// The value that these arguments give to an option.
+pub fn value(name: Str, arguments: [[u8]]) -> Value { parse(arguments).values[index_of(name)] }
+
+pub fn refusal(arguments: [[u8]]) -> Problem {
+  _ = parse(arguments) catch problem { return problem }
+  panic("the arguments were accepted")
+}
