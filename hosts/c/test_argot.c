@@ -1,0 +1,97 @@
+// Tests the library as C sees it: the table's macros, argv, and who frees what.
+#include <stdio.h>
+
+#include "argot_main.h"
+
+#define EXPECT(condition) \
+  do { \
+    if (!(condition)) { \
+      fprintf(stderr, "%s:%d: FAILED: %s\n", __FILE__, __LINE__, #condition); \
+      exit(1); \
+    } \
+  } while (0)
+
+// Whether a text, or a list of bytes, is the same as a C string.
+#define EQUALS(sized, string) \
+  ((sized).size == strlen(string) && ((sized).size == 0 || !memcmp((sized).data, string, (sized).size)))
+
+#define PARSE(table, ...) parse(table, (char *[]){"test", __VA_ARGS__, NULL})
+
+enum { VERBOSE, QUIET, JOBS, LOG, PREFIX, MODE, ENV, TAG };
+
+static const argot_Option options[] = {
+  [VERBOSE] = {.name = ARGOT_NAME("verbose"), .kind = ARGOT_KIND_COUNT(3), .default_value = ARGOT_NUMBER(0)},
+  [QUIET] = {.name = ARGOT_NAME("quiet"), .kind = ARGOT_KIND_FLAG, .default_value = ARGOT_FLAG(false)},
+  [JOBS] = {.name = ARGOT_NAME("jobs"), .kind = ARGOT_KIND_NUMBER(1, 64), .default_value = ARGOT_NUMBER(1)},
+  [LOG] = {.name = ARGOT_NAME("log"), .kind = ARGOT_KIND_TEXT, .default_value = ARGOT_UNSET},
+  [PREFIX] = {.name = ARGOT_NAME("prefix"), .kind = ARGOT_KIND_TEXT, .default_value = ARGOT_TEXT("out-")},
+  [MODE] = {.name = ARGOT_NAME("mode"), .kind = ARGOT_KIND_CHOICE(ARGOT_NAME("safe"), ARGOT_NAME("fast")),
+            .default_value = ARGOT_CHOICE(0)},
+  [ENV] = {.name = ARGOT_NAME("env"), .kind = ARGOT_KIND_LIST, .default_value = ARGOT_LIST(ARGOT_BYTES("LANG=C"))},
+  [TAG] = {.name = ARGOT_NAME("tag"), .kind = ARGOT_KIND_LIST, .default_value = ARGOT_EMPTY_LIST},
+};
+
+static argot_RecordOrProblem parse(const argot_Table *table, char *const argv[]) {
+  int argc = 0;
+  while (argv[argc]) argc++;
+  return argot_parse_argv(table, argc, argv);
+}
+
+static argot_Record accepted(argot_RecordOrProblem parsed) {
+  EXPECT(parsed.kind == argot_RecordOrProblem_ok);
+  return parsed.ok;
+}
+
+static argot_Problem refused(argot_RecordOrProblem parsed) {
+  EXPECT(parsed.kind == argot_RecordOrProblem_failed);
+  return parsed.failed;
+}
+
+static void test_defaults(const argot_Table *table) {
+  // A program can be started without even its own name.
+  argot_Record record = accepted(parse(table, (char *[]){NULL}));
+  const argot_Value *values = record.values.data;
+  EXPECT(record.values.size == ARGOT_LENGTH(options) && record.operands.size == 0);
+  EXPECT(!values[QUIET].flag && values[JOBS].number == 1 && values[LOG].kind == argot_Value_unset);
+  EXPECT(EQUALS(values[PREFIX].text, "out-") && EQUALS(values[ENV].list.data[0], "LANG=C"));
+  EXPECT(values[TAG].list.size == 0);
+  argot_drop_Record(&record);
+}
+
+static void test_values(const argot_Table *table) {
+  argot_Record record = accepted(PARSE(table, "--quiet", "--jobs", "8", "--log=", "--mode=fast", "\xff"));
+  const argot_Value *values = record.values.data;
+  EXPECT(values[QUIET].flag && values[JOBS].number == 8 && values[MODE].choice == 1);
+  EXPECT(values[LOG].kind == argot_Value_text && values[LOG].text.size == 0);
+  EXPECT(record.operands.size == 1 && EQUALS(record.operands.data[0], "\xff"));
+  argot_drop_Record(&record);
+}
+
+static void test_problem(const argot_Table *table) {
+  argot_Problem problem = refused(PARSE(table, "--quiet", "--jobs=\x1b"));
+  EXPECT(problem.reason == argot_Reason_bad_value);
+  EXPECT(problem.option.is_some && problem.option.value == JOBS);
+  EXPECT(problem.argument.is_some && problem.argument.value == 1);
+  EXPECT(EQUALS(problem.message, "--jobs needs a whole number from 1 to 64, not '\\x1b'"));
+  argot_drop_Problem(&problem);
+}
+
+static void test_bad_table(void) {
+  argot_Option twice[] = {options[QUIET], options[QUIET]};
+  argot_TableOrProblem made = argot_Table_new((argot_OptionSlice)ARGOT_ALL(twice));
+  EXPECT(made.kind == argot_TableOrProblem_failed && made.failed.reason == argot_Reason_bad_table);
+  argot_drop_Problem(&made.failed);
+}
+
+int main(void) {
+  argot_TableOrProblem made = argot_Table_new((argot_OptionSlice)ARGOT_ALL(options));
+  EXPECT(made.kind == argot_TableOrProblem_ok);
+
+  test_defaults(&made.ok);
+  test_values(&made.ok);
+  test_problem(&made.ok);
+  test_bad_table();
+
+  argot_drop_Table(&made.ok);
+  puts("The C tests passed.");
+}

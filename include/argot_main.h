@@ -1,0 +1,65 @@
+// Include this in place of the generated argot.h. It adds macros for writing a table as a static
+// array, and conversions between the library's sized strings and C's argv.
+//
+// Like the library, these functions abort if memory runs out.
+#ifndef ARGOT_MAIN_H
+#define ARGOT_MAIN_H
+
+#include <stdlib.h>
+#include <string.h>
+
+#include "argot.h"
+
+// ---- Initializers ----
+// A capacity of 0 tells the library that the memory is the caller's, so it only reads or copies it.
+
+#define ARGOT_LENGTH(array) (sizeof(array) / sizeof *(array))
+
+// An array as a slice, as in `(argot_OptionSlice)ARGOT_ALL(options)`.
+#define ARGOT_ALL(array) {(array), ARGOT_LENGTH(array)}
+
+// A list of the items that follow their type.
+#define ARGOT_ITEMS(type, ...) {(type[]){__VA_ARGS__}, ARGOT_LENGTH(((type[]){__VA_ARGS__})), 0}
+
+// A string literal as a name, which has to be UTF-8, and as a value, which needn't be.
+#define ARGOT_NAME(literal) {"" literal, sizeof literal - 1, 0}
+#define ARGOT_BYTES(literal) {(uint8_t *)"" literal, sizeof literal - 1, 0}
+
+// An option's kind.
+#define ARGOT_KIND_FLAG {.kind = argot_Kind_flag}
+#define ARGOT_KIND_COUNT(limit) {.kind = argot_Kind_count, .count = (limit)}
+#define ARGOT_KIND_NUMBER(min, max) {.kind = argot_Kind_number, .number = {(min), (max)}}
+#define ARGOT_KIND_TEXT {.kind = argot_Kind_text}
+#define ARGOT_KIND_CHOICE(...) {.kind = argot_Kind_choice, .choice = ARGOT_ITEMS(argot_Text, __VA_ARGS__)}
+#define ARGOT_KIND_LIST {.kind = argot_Kind_list}
+
+// A value. Outside a table, put its type first, as in `(argot_Value)ARGOT_NUMBER(4)`.
+#define ARGOT_UNSET {.kind = argot_Value_unset}
+#define ARGOT_FLAG(is_on) {.kind = argot_Value_flag, .flag = (is_on)}
+#define ARGOT_NUMBER(n) {.kind = argot_Value_number, .number = (n)}
+#define ARGOT_TEXT(literal) {.kind = argot_Value_text, .text = ARGOT_BYTES(literal)}
+#define ARGOT_CHOICE(index) {.kind = argot_Value_choice, .choice = (index)}
+#define ARGOT_LIST(...) {.kind = argot_Value_list, .list = ARGOT_ITEMS(argot_U8List, __VA_ARGS__)}
+#define ARGOT_EMPTY_LIST {.kind = argot_Value_list, .list = {NULL, 0, 0}}
+
+// ---- Conversions ----
+
+// Borrows a C string.
+static inline argot_Bytes argot_bytes(const char *string) {
+  return (argot_Bytes){(const uint8_t *)string, strlen(string)};
+}
+
+// Parses main's arguments, apart from the program's name. So a problem's `argument` is one less than
+// its index in argv. The result doesn't point into argv.
+static inline argot_RecordOrProblem argot_parse_argv(const argot_Table *table, int argc, char *const argv[]) {
+  size_t count = argc > 0 ? (size_t)argc - 1 : 0;
+  argot_Bytes *arguments = malloc((count + 1) * sizeof *arguments);
+  if (!arguments) abort();
+  for (size_t i = 0; i < count; i++) arguments[i] = argot_bytes(argv[i + 1]);
+
+  argot_RecordOrProblem parsed = argot_parse(table, (argot_BytesSlice){arguments, count});
+  free(arguments);
+  return parsed;
+}
+
+#endif
