@@ -13,3 +13,7 @@
 4. An abbreviation is accepted only if it fits exactly one option.
 5. A suggested spelling is never applied automatically.
 6. A parsed record has a value of the right type and range for every option, and no conflict, so it can always be written again.
+
+## Other rules
+- A list's first item replaces its default, but a count goes up from its default.
+- A bad value is refused even if a later one would replace it.

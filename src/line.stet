@@ -4,7 +4,12 @@
 import ./option { Value }
 
 // What one mention of an option does to it.
-pub type Change = set(Value)
+pub type Change =
+  | set(Value)
+  // Adds one to a count.
+  | increment
+  // Adds an item to a list.
+  | append(List<u8>)
 
 // `option` is an index into the table's options.
 pub data Setting { option: Size, change: Change }

@@ -54,6 +54,16 @@ pub fn Option.allows(self, value: Value) -> Bool {
   }
 }
 
+// The value that `--no-NAME` gives, or none if the option has no negation.
+pub fn Option.negation(self) -> Value? {
+  match @kind {
+    :flag => :flag(false)
+    :count(_) => :number(0)
+    :list => :list([])
+    :number(_) | :text | :choice(_) => if @default_value is :unset { :unset } else { none }
+  }
+}
+
 // What the option allows, worded for a message.
 pub fn Option.wanted(self) -> Text {
   match @kind {

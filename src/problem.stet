@@ -5,7 +5,7 @@ pub type Reason =
   | bad_table
   | unknown_option
   | missing_value
-  // A flag was given a value.
+  // A flag or a negation was given a value.
   | unexpected_value
   // A value isn't of its option's type, or is out of range.
   | bad_value

@@ -54,11 +54,20 @@ fn Reader.read_operand(edit self, operand: [u8]) fails Problem {
   @line.operands.push(operand)
 }
 
-// Reads `name` or `name=value`.
+// Reads `name`, `no-name` or `name=value`.
 fn Reader.read_long(edit self, table: Table, body: [u8]) fails Problem {
   (name, value) = body.cut('=')
-  index = lookup.find_option(table, name)
-  if value is some(text) {
+  spelling = lookup.find_spelling(table, name)
+  index = spelling.option
+  if spelling.is_negated {
+    if value is not none {
+      fail refusal(table, index, :unexpected_value, "takes no value when negated")
+    }
+
+    negation =
+      table.options[index].negation() else panic("only what has a negation is found as one")
+    @line.settings.push(Setting { option: index, change: :set(negation) })
+  } else if value is some(text) {
     @line.settings.push(with_value(table, index, text))
   } else {
     @read_bare(table, index)
@@ -67,10 +76,19 @@ fn Reader.read_long(edit self, table: Table, body: [u8]) fails Problem {
 
 // Reads an option that has no value attached.
 fn Reader.read_bare(edit self, table: Table, index: Size) {
-  if table.options[index].kind is :flag {
-    @line.settings.push(Setting { option: index, change: :set(:flag(true)) })
+  if bare_change(table.options[index]) is some(change) {
+    @line.settings.push(Setting { option: index, change })
   } else {
     @waiting = index
+  }
+}
+
+// What an option does when it's given alone, or none if it needs a value.
+fn bare_change(option: Option) -> Change? {
+  match option.kind {
+    :flag => :set(:flag(true))
+    :count(_) => :increment
+    :number(_) | :text | :choice(_) | :list => none
   }
 }
 
@@ -92,7 +110,7 @@ fn change_for(option: Option, text: [u8]) -> Change? {
     :count(_) | :number(_) => :number(try text.to_int())
     :text => :text(text)
     :choice(words) => :choice(try words.find_where(word => word.bytes == text))
-    :list => :list([text])
+    :list => return if can_be_passed(text) { :append(text) } else { none }
   }
 
   if option.allows(value) { :set(value) } else { none }

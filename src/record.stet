@@ -2,6 +2,7 @@
 
 import ./line { Line, Setting }
 import ./option { Option, Value }
+import ./problem { Problem }
 import ./table { Table }
 
 pub data Record {
@@ -11,21 +12,37 @@ pub data Record {
   operands: List<List<u8>>,
 }
 
-pub fn record_of(table: Table, take line: Line) -> Record {
+pub fn record_of(table: Table, take line: Line) -> Record fails Problem {
   var values = List<Value>()
   for index, option in table.options {
-    values.push(value_after(option, line.settings.filter(setting => setting.option == index)))
+    value = value_after(option, line.settings.filter(setting => setting.option == index)) else {
+      message = "--{option.name} is given too many times, since it needs {option.wanted()}"
+      fail Problem { reason: :bad_value, message, option: index }
+    }
+
+    values.push(value)
   }
 
   Record { values, operands: line.operands }
 }
 
-// Returns what an option holds after its own settings, in order.
-fn value_after(option: Option, settings: [Setting]) -> Value {
+// Returns what an option holds after its own settings, or none if a count goes over its limit.
+fn value_after(option: Option, settings: [Setting]) -> Value? {
   var value = option.default_value
-  for setting in settings {
+  for at, setting in settings {
     match setting.change {
       :set(given) => value = given
+      :increment => {
+        :number(count) = value else panic("only a count is incremented")
+        value = :number(try count.checked_add(1))
+        if not option.allows(value) { return none }
+      }
+      // The first item replaces the default list, and doesn't add to it.
+      :append(item) if at == 0 => value = :list([item])
+      :append(item) => {
+        :list(items) = edit value else panic("only a list is appended to")
+        items.push(item)
+      }
     }
   }
 

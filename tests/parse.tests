@@ -1,4 +1,7 @@
+import /argot
+import /src/option { Option }
 import /src/problem { Problem }
+import /src/table { Table }
 import ./sample { batch_table, index_of, list, owned, parse, refusal, text, value }
 
 test "with no arguments, every option has its default" {
@@ -71,4 +74,56 @@ test "a value that its option doesn't allow is refused" {
 
 test "a flag takes no value" {
   expect refusal([each("--quiet=", "--quiet=true")]).reason == :unexpected_value
+}
+
+// ## Repeats
+
+test "the last of several values wins" {
+  expect value("jobs", ["--jobs=2", "--jobs=3"]) == :number(3)
+  expect value("log", ["--log=a", "--log="]) == text("")
+  expect value("quiet", ["--quiet", "--quiet"]) == :flag(true)
+}
+
+test "a bad value is refused even if a later one would replace it" {
+  expect refusal(["--jobs=0", "--jobs=3"]).argument == 0
+}
+
+test "a count goes up each time, as far as its limit" {
+  expect value("verbose", ["--verbose", "--quiet", "--verbose"]) == :number(2)
+  expect value("verbose", ["--verbose=2", "--verbose"]) == :number(3)
+  expect refusal(["--verbose=3", "--verbose"]) == Problem {
+    reason: :bad_value,
+    message: "--verbose is given too many times, since it needs a count from 0 to 3",
+    option: index_of("verbose"),
+  }
+}
+
+test "a count starts from its default, and can't overflow" {
+  most = Int.max_value()
+  counts = Table([Option { name: "more", kind: :count(most), default_value: :number(most - 1) }])
+  expect argot.parse(counts, ["--more"]).values == [:number(most)]
+  expect argot.parse(counts, ["--more", "--more"]) fails Problem { reason: :bad_value, .. }
+}
+
+test "a list's items replace its default, and keep their order" {
+  expect value("env", ["--env=b", "--quiet", "--env", "", "--env=b"]) == list(["b", "", "b"])
+}
+
+// ## Negations
+
+test "a negation turns off, zeroes, empties or unsets" {
+  expect value("color", ["--no-color"]) == :flag(false)
+  expect value("color", ["--no-color", "--color"]) == :flag(true)
+  expect value("verbose", ["--verbose=3", "--no-verbose", "--verbose"]) == :number(1)
+  expect value("env", ["--no-env"]) == list([])
+  expect value("env", ["--env=a", "--no-env", "--env=b"]) == list(["b"])
+  expect value("log", ["--log=a", "--no-log"]) == :unset
+}
+
+test "an option that always has a value has no negation" {
+  expect refusal([each("--no-jobs", "--no-prefix", "--no-no-color")]).reason == :unknown_option
+}
+
+test "a negation takes no value" {
+  expect refusal([each("--no-color=", "--no-env=a")]).reason == :unexpected_value
 }
