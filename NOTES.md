@@ -17,3 +17,4 @@
 ## Other rules
 - A list's first item replaces its default, but a count goes up from its default.
 - A bad value is refused even if a later one would replace it.
+- As with getopt, `-l=a` gives the value `=a`, and `-5` is a letter and not an operand.

@@ -25,6 +25,9 @@
 #define ARGOT_NAME(literal) {"" literal, sizeof literal - 1, 0}
 #define ARGOT_BYTES(literal) {(uint8_t *)"" literal, sizeof literal - 1, 0}
 
+// An option's letter. Leave the field out if it has none.
+#define ARGOT_LETTER(letter) {true, (letter)}
+
 // An option's kind.
 #define ARGOT_KIND_FLAG {.kind = argot_Kind_flag}
 #define ARGOT_KIND_COUNT(limit) {.kind = argot_Kind_count, .count = (limit)}

@@ -22,3 +22,15 @@ fn find_in_full(table: Table, typed: [u8]) -> Spelling? {
   if is_negated and table.options[index].negation() is none { return none }
   Spelling { option: index, is_negated }
 }
+
+// Finds the option for the letter at `at` in a bundle such as `-vq`.
+pub fn find_letter(table: Table, bundle: [u8], at: Size) -> Size fails Problem {
+  require at < bundle.size
+
+  letter = bundle[at]
+  table.options.find_where(option => option.letter == letter) else {
+    size = if bundle.decode_char(at) is some((_, char_size)) { char_size } else { 1 }
+    message = "unknown option {quoted(concat(["-", bundle[at..].first_items(size)]))}"
+    fail Problem { reason: :unknown_option, message }
+  }
+}

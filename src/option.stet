@@ -32,6 +32,8 @@ pub type Value =
 pub data Option {
   // The long name, without its dashes.
   name: Text,
+  // The short name, if it has one.
+  letter: u8? = none,
   kind: Kind,
   default_value: Value,
 }

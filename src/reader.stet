@@ -39,7 +39,7 @@ fn Reader.read(edit self, table: Table, argument: [u8]) fails Problem {
   } else if argument[1] == '-' {
     @read_long(table, argument[2..])
   } else {
-    fail Problem { reason: :unknown_option, message: "unknown option {quoted(argument)}" }
+    @read_letters(table, argument)
   }
 }
 
@@ -70,6 +70,19 @@ fn Reader.read_long(edit self, table: Table, body: [u8]) fails Problem {
   } else if value is some(text) {
     @line.settings.push(with_value(table, index, text))
   } else {
+    @read_bare(table, index)
+  }
+}
+
+// Reads a bundle such as `-vqj4`. The first letter that needs a value takes the rest as that.
+fn Reader.read_letters(edit self, table: Table, bundle: [u8]) fails Problem {
+  for at in 1..bundle.size {
+    index = lookup.find_letter(table, bundle, at)
+    if bare_change(table.options[index]) is none and at + 1 < bundle.size {
+      @line.settings.push(with_value(table, index, bundle[at + 1..]))
+      return
+    }
+
     @read_bare(table, index)
   }
 }

@@ -12,6 +12,11 @@ export fn Table.new(options: [Option]) -> Table fails Problem {
     if options[..index].any(earlier => earlier.name == option.name) {
       fail bad_option(index, option, "has the same name as an earlier option")
     }
+
+    if option.letter is not none
+        and options[..index].any(earlier => earlier.letter == option.letter) {
+      fail bad_option(index, option, "has the same letter as an earlier option")
+    }
   }
 
   Table { options }
@@ -23,6 +28,10 @@ fn option_flaw(option: Option) -> Str? {
   }
 
   if option.name.starts_with("no-") { return "can't begin with no-, which is for negations" }
+  if option.letter is some(letter) and (letter == '-' or not '!' <= letter <= '~') {
+    return "needs a letter that's printable ASCII, and not a space or a dash"
+  }
+
   if option.kind is :number(bounds) and bounds.min > bounds.max { return "has an empty range" }
   if option.kind is :choice(words) and not are_choices(words) {
     return "needs one or more different words, with no zero byte"

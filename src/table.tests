@@ -17,6 +17,13 @@ test "a name that couldn't be typed, or would have two meanings, is refused" {
   expect Table([flag("first"), flag(name)]) fails Problem { reason: :bad_table, option: 1, .. }
 }
 
+test "a letter has to be printable, and to have one meaning" {
+  first = Option { ..flag("first"), letter: '?' }
+  expect Table([first, Option { ..flag("second"), letter: 'a' }]) succeeds
+  letter: u8 = each(0, ' ', '-', 127, 0xe9, '?')
+  expect Table([first, Option { ..flag("second"), letter }]) fails Problem { option: 1, .. }
+}
+
 test accepts {
   :flag, :flag(true)                             => true
   :flag, :unset                                  => false

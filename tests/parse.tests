@@ -127,3 +127,24 @@ test "an option that always has a value has no negation" {
 test "a negation takes no value" {
   expect refusal([each("--no-color=", "--no-env=a")]).reason == :unexpected_value
 }
+
+// ## Letters
+
+test "letters may be bundled" { expect parse(["-vqv"]) == parse(["--verbose=2", "--quiet"]) }
+
+test "a letter's value is the rest of its bundle, or else the next argument" {
+  expected = parse(["--verbose", "--jobs=4"])
+  expect parse(["-vj4"]) == expected and parse(["-vj", "4"]) == expected
+  expect value("log", ["-lvq"]) == text("vq")
+  expect value("log", ["-l=a"]) == text("=a")
+  expect value("log", ["-l", ""]) == text("")
+  expect value("env", ["-e", "-v", "-e-q"]) == list(["-v", "-q"])
+  expect refusal(["-vj"]).reason == :missing_value
+}
+
+test "an unknown letter is named by itself" {
+  expect refusal(["-vxq"]).message == "unknown option '-x'"
+  expect refusal(["-vé"]).message == "unknown option '-é'"
+  expect refusal([['-', 0xff]]).message == `unknown option '-\xff'`
+  expect refusal(["-5"]).reason == :unknown_option
+}

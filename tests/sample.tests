@@ -17,15 +17,20 @@ pub fn owned(items: [[u8]]) -> List<List<u8>> { items.map(item => copy item) }
 pub fn batch_table() -> Table {
   any_int = Bounds { min: Int.min_value(), max: Int.max_value() }
   Table([
-    Option { name: "verbose", kind: :count(3), default_value: :number(0) },
-    flag("quiet"),
+    Option { name: "verbose", letter: 'v', kind: :count(3), default_value: :number(0) },
+    Option { ..flag("quiet"), letter: 'q' },
     Option { name: "color", kind: :flag, default_value: :flag(true) },
-    Option { name: "jobs", kind: :number(Bounds { min: 1, max: 64 }), default_value: :number(1) },
+    Option {
+      name: "jobs",
+      letter: 'j',
+      kind: :number(Bounds { min: 1, max: 64 }),
+      default_value: :number(1),
+    },
     Option { name: "offset", kind: :number(any_int), default_value: :unset },
-    Option { name: "log", kind: :text, default_value: :unset },
+    Option { name: "log", letter: 'l', kind: :text, default_value: :unset },
     Option { name: "log-level", kind: :choice(["info", "debug"]), default_value: :choice(0) },
     Option { name: "prefix", kind: :text, default_value: text("out-") },
-    Option { name: "env", kind: :list, default_value: list(["LANG=C"]) },
+    Option { name: "env", letter: 'e', kind: :list, default_value: list(["LANG=C"]) },
   ])
 }
 

@@ -20,7 +20,8 @@
 enum { VERBOSE, QUIET, JOBS, LOG, PREFIX, MODE, ENV, TAG };
 
 static const argot_Option options[] = {
-  [VERBOSE] = {.name = ARGOT_NAME("verbose"), .kind = ARGOT_KIND_COUNT(3), .default_value = ARGOT_NUMBER(0)},
+  [VERBOSE] = {.name = ARGOT_NAME("verbose"), .letter = ARGOT_LETTER('v'), .kind = ARGOT_KIND_COUNT(3),
+               .default_value = ARGOT_NUMBER(0)},
   [QUIET] = {.name = ARGOT_NAME("quiet"), .kind = ARGOT_KIND_FLAG, .default_value = ARGOT_FLAG(false)},
   [JOBS] = {.name = ARGOT_NAME("jobs"), .kind = ARGOT_KIND_NUMBER(1, 64), .default_value = ARGOT_NUMBER(1)},
   [LOG] = {.name = ARGOT_NAME("log"), .kind = ARGOT_KIND_TEXT, .default_value = ARGOT_UNSET},
@@ -59,8 +60,9 @@ static void test_defaults(const argot_Table *table) {
 }
 
 static void test_values(const argot_Table *table) {
-  argot_Record record = accepted(PARSE(table, "--quiet", "--jobs", "8", "--log=", "--mode=fast", "\xff"));
+  argot_Record record = accepted(PARSE(table, "-vv", "--quiet", "--jobs", "8", "--log=", "--mode=fast", "\xff"));
   const argot_Value *values = record.values.data;
+  EXPECT(values[VERBOSE].number == 2);
   EXPECT(values[QUIET].flag && values[JOBS].number == 8 && values[MODE].choice == 1);
   EXPECT(values[LOG].kind == argot_Value_text && values[LOG].text.size == 0);
   EXPECT(record.operands.size == 1 && EQUALS(record.operands.data[0], "\xff"));
