@@ -18,3 +18,4 @@
 - A list's first item replaces its default, but a count goes up from its default.
 - A bad value is refused even if a later one would replace it.
 - As with getopt, `-l=a` gives the value `=a`, and `-5` is a letter and not an operand.
+- Negations count as spellings, so `--no` is ambiguous between `--notify` and `--no-color`. `--no-NAME` for an option that has no negation is refused, even if it's the start of another's.

@@ -4,6 +4,8 @@ pub type Reason =
   // The table can't be used.
   | bad_table
   | unknown_option
+  // An abbreviation fits more than one spelling.
+  | ambiguous_option
   | missing_value
   // A flag or a negation was given a value.
   | unexpected_value

@@ -2,7 +2,7 @@ import /argot
 import /src/option { Option }
 import /src/problem { Problem }
 import /src/table { Table }
-import ./sample { batch_table, index_of, list, owned, parse, refusal, text, value }
+import ./sample { batch_table, flag, index_of, list, owned, parse, refusal, text, value }
 
 test "with no arguments, every option has its default" {
   expect parse([]).values == batch_table().options.map(option => option.default_value)
@@ -147,4 +147,39 @@ test "an unknown letter is named by itself" {
   expect refusal(["-vé"]).message == "unknown option '-é'"
   expect refusal([['-', 0xff]]).message == `unknown option '-\xff'`
   expect refusal(["-5"]).reason == :unknown_option
+}
+
+// ## Abbreviations
+
+test "an abbreviation that fits one option is accepted" {
+  expect parse(["--j=4", "--verb", "--log-", "debug", "--no-c"])
+    == parse(["--jobs=4", "--verbose", "--log-level=debug", "--no-color"])
+}
+
+test "an abbreviation that fits several is refused, and they're listed" {
+  expect refusal(["--lo=a"]) == Problem {
+    reason: :ambiguous_option,
+    message: "'--lo' could be --log or --log-level",
+    argument: 0,
+  }
+
+  expect refusal([each("--n", "--no", "--no-")]).reason == :ambiguous_option
+}
+
+test "a name and a negation compete for an abbreviation" {
+  rivals = Table([flag("notify"), flag("color")])
+  expect argot.parse(rivals, ["--no"]) fails Problem { reason: :ambiguous_option, .. }
+  expect argot.parse(rivals, ["--not"]).values == [:flag(true), :flag(false)]
+}
+
+test "a full name is never taken for an abbreviation" {
+  expect value("log", ["--log=debug"]) == text("debug")
+
+  logs = Table([flag("log-all"), Option { name: "log", kind: :text, default_value: text("a") }])
+  expect argot.parse(logs, ["--no-log"]) fails Problem { message: "--log can't be negated", .. }
+}
+
+test "nothing at all isn't an abbreviation" {
+  single = Table([Option { name: "log", kind: :text, default_value: text("a") }])
+  expect argot.parse(single, ["--=b"]) fails Problem { reason: :unknown_option, .. }
 }
