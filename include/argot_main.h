@@ -28,6 +28,9 @@
 // An option's letter. Leave the field out if it has none.
 #define ARGOT_LETTER(letter) {true, (letter)}
 
+// The subcommands that an option belongs to. Leave the field out if it's global.
+#define ARGOT_COMMANDS(...) ARGOT_ITEMS(int64_t, __VA_ARGS__)
+
 // An option's kind.
 #define ARGOT_KIND_FLAG {.kind = argot_Kind_flag}
 #define ARGOT_KIND_COUNT(limit) {.kind = argot_Kind_count, .count = (limit)}

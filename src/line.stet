@@ -14,4 +14,4 @@ pub type Change =
 // `option` is an index into the table's options.
 pub data Setting { option: Size, change: Change }
 
-pub data Line { settings: List<Setting> = [], operands: List<List<u8>> = [] }
+pub data Line { command: Size? = none, settings: List<Setting> = [], operands: List<List<u8>> = [] }

@@ -1,5 +1,6 @@
 // Finds what a typed word names.
 
+import ./option { Option }
 import ./problem { Problem, quoted }
 import ./table { Table }
 
@@ -12,15 +13,16 @@ pub fn Spelling.word(self, table: Table) -> Text {
   if @is_negated { "no-" + name } else { name }
 }
 
-// Finds the spelling for what was typed between `--` and any `=`.
-pub fn find_spelling(table: Table, typed: [u8]) -> Spelling fails Problem {
+// Finds the spelling for what was typed between `--` and any `=`. `command` is the subcommand that
+// came before it, if any.
+pub fn find_spelling(table: Table, command: Size?, typed: [u8]) -> Spelling fails Problem {
   // No name begins with `no-`, so what does can only be a negation.
   is_negated = typed.starts_with("no-")
   name = if is_negated { typed[3..] } else { typed }
 
   // A full name is never an abbreviation. Otherwise `--no-log` could switch off `--log-level`.
-  index =
-    table.options.find_where(option => option.name.bytes == name) else return expand(table, typed)
+  index = find_option(table, command, option => option.name.bytes == name)
+    else return expand(table, command, typed)
 
   option = table.options[index]
   if is_negated and option.negation() is none {
@@ -31,26 +33,73 @@ pub fn find_spelling(table: Table, typed: [u8]) -> Spelling fails Problem {
   Spelling { option: index, is_negated }
 }
 
-// Finds the only spelling that begins with an abbreviation.
-fn expand(table: Table, typed: [u8]) -> Spelling fails Problem {
-  fitting = spellings(table).filter(spelling => spelling.word(table).bytes.starts_with(typed))
-  if typed.is_empty() or fitting.is_empty() { fail unknown_option(typed) }
-  if fitting.size > 1 { fail ambiguous_option(table, typed, fitting) }
-  fitting[0]
+// Finds the option for the letter at `at` in a bundle such as `-vq`.
+pub fn find_letter(table: Table, command: Size?, bundle: [u8], at: Size) -> Size fails Problem {
+  require at < bundle.size
+
+  letter = bundle[at]
+  find_option(table, command, option => option.letter == letter)
+    else fail unknown_letter(bundle, at)
 }
 
-fn spellings(table: Table) -> List<Spelling> {
-  var found = List<Spelling>()
-  for index, option in table.options {
-    found.push(Spelling { option: index, is_negated: false })
-    if option.negation() is not none { found.push(Spelling { option: index, is_negated: true }) }
+// A subcommand has to be given in full, since it decides what the program does.
+pub fn find_command(table: Table, typed: [u8]) -> Size fails Problem {
+  table.commands.find_where(name => name.bytes == typed) else fail unknown_command(typed)
+}
+
+// Fails if the only options that match belong to other subcommands.
+fn find_option(table: Table, command: Size?, matches: pure fn(Option) -> Bool) -> Size?
+    fails Problem {
+  found = table.options.find_where(option => matches(option) and option.belongs_to(command))
+  if found is none and table.options.find_where(option => matches(option)) is some(elsewhere) {
+    fail misplaced_option(table, elsewhere)
   }
 
   found
 }
 
+// Finds the only spelling that begins with an abbreviation.
+fn expand(table: Table, command: Size?, typed: [u8]) -> Spelling fails Problem {
+  fitting =
+    spellings(table, command).filter(spelling => spelling.word(table).bytes.starts_with(typed))
+  if typed.is_empty() or fitting.is_empty() { fail unknown_option(typed) }
+  if fitting.size > 1 { fail ambiguous_option(table, typed, fitting) }
+
+  index = fitting[0].option
+  if not table.options[index].belongs_to(command) { fail misplaced_option(table, index) }
+  fitting[0]
+}
+
+// The spellings that a user might have in mind. Until there's a subcommand that's all of them, or
+// `--t run` could be taken for a global `--trace` when run's `--timeout` was meant.
+fn spellings(table: Table, command: Size?) -> List<Spelling> {
+  var found = List<Spelling>()
+  for index, option in table.options {
+    if command is none or option.belongs_to(command) {
+      found.push(Spelling { option: index, is_negated: false })
+      if option.negation() is not none { found.push(Spelling { option: index, is_negated: true }) }
+    }
+  }
+
+  found
+}
+
+// ## Refusals
+
 fn unknown_option(typed: [u8]) -> Problem {
   Problem { reason: :unknown_option, message: "unknown option {quoted(concat(["--", typed]))}" }
+}
+
+fn unknown_letter(bundle: [u8], at: Size) -> Problem {
+  require at < bundle.size
+
+  size = if bundle.decode_char(at) is some((_, char_size)) { char_size } else { 1 }
+  message = "unknown option {quoted(concat(["-", bundle[at..].first_items(size)]))}"
+  Problem { reason: :unknown_option, message }
+}
+
+fn unknown_command(typed: [u8]) -> Problem {
+  Problem { reason: :unknown_command, message: "unknown subcommand {quoted(typed)}" }
 }
 
 fn ambiguous_option(table: Table, typed: [u8], fitting: [Spelling]) -> Problem {
@@ -59,14 +108,9 @@ fn ambiguous_option(table: Table, typed: [u8], fitting: [Spelling]) -> Problem {
   Problem { reason: :ambiguous_option, message }
 }
 
-// Finds the option for the letter at `at` in a bundle such as `-vq`.
-pub fn find_letter(table: Table, bundle: [u8], at: Size) -> Size fails Problem {
-  require at < bundle.size
-
-  letter = bundle[at]
-  table.options.find_where(option => option.letter == letter) else {
-    size = if bundle.decode_char(at) is some((_, char_size)) { char_size } else { 1 }
-    message = "unknown option {quoted(concat(["-", bundle[at..].first_items(size)]))}"
-    fail Problem { reason: :unknown_option, message }
-  }
+pub fn misplaced_option(table: Table, index: Size) -> Problem {
+  option = table.options[index]
+  commands = option.commands.map(command => quoted(table.commands[command]))
+  message = "--{option.name} has to follow the subcommand {commands.join(" or ")}"
+  Problem { reason: :misplaced_option, message, option: index }
 }

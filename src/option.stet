@@ -36,6 +36,13 @@ pub data Option {
   letter: u8? = none,
   kind: Kind,
   default_value: Value,
+  // The subcommands that it belongs to, as indexes into the table's. If there are none, the option
+  // is global, and may come before or after any subcommand.
+  commands: List<Size> = [],
+}
+
+pub fn Option.belongs_to(self, command: Size?) -> Bool {
+  @commands.is_empty() or (command is some(index) and @commands.has(index))
 }
 
 // A C string ends at its first zero byte, so an argument that had one would be cut short.

@@ -6,6 +6,9 @@ pub type Reason =
   | unknown_option
   // An abbreviation fits more than one spelling.
   | ambiguous_option
+  // An option is used without a subcommand that it belongs to.
+  | misplaced_option
+  | unknown_command
   | missing_value
   // A flag or a negation was given a value.
   | unexpected_value

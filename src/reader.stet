@@ -32,8 +32,14 @@ fn Reader.read(edit self, table: Table, argument: [u8]) fails Problem {
   if @waiting is some(index) {
     @line.settings.push(with_value(table, index, argument))
     @waiting = none
-  } else if @options_ended or not looks_like_option(argument) {
+  } else if @options_ended {
     @read_operand(argument)
+  } else if not looks_like_option(argument) {
+    if @line.command is none and not table.commands.is_empty() {
+      @line.command = lookup.find_command(table, argument)
+    } else {
+      @read_operand(argument)
+    }
   } else if argument == "--" {
     @options_ended = true
   } else if argument[1] == '-' {
@@ -57,7 +63,7 @@ fn Reader.read_operand(edit self, operand: [u8]) fails Problem {
 // Reads `name`, `no-name` or `name=value`.
 fn Reader.read_long(edit self, table: Table, body: [u8]) fails Problem {
   (name, value) = body.cut('=')
-  spelling = lookup.find_spelling(table, name)
+  spelling = lookup.find_spelling(table, @line.command, name)
   index = spelling.option
   if spelling.is_negated {
     if value is not none {
@@ -77,7 +83,7 @@ fn Reader.read_long(edit self, table: Table, body: [u8]) fails Problem {
 // Reads a bundle such as `-vqj4`. The first letter that needs a value takes the rest as that.
 fn Reader.read_letters(edit self, table: Table, bundle: [u8]) fails Problem {
   for at in 1..bundle.size {
-    index = lookup.find_letter(table, bundle, at)
+    index = lookup.find_letter(table, @line.command, bundle, at)
     if bare_change(table.options[index]) is none and at + 1 < bundle.size {
       @line.settings.push(with_value(table, index, bundle[at + 1..]))
       return

@@ -6,7 +6,9 @@ import ./problem { Problem }
 import ./table { Table }
 
 pub data Record {
-  // One for each option, in the table's order.
+  // The subcommand, if one was given, as an index into the table's.
+  command: Size?,
+  // One for each option, in the table's order. Those of other subcommands have their defaults.
   values: List<Value>,
   // The arguments that aren't options.
   operands: List<List<u8>>,
@@ -23,7 +25,7 @@ pub fn record_of(table: Table, take line: Line) -> Record fails Problem {
     values.push(value)
   }
 
-  Record { values, operands: line.operands }
+  Record { command: line.command, values, operands: line.operands }
 }
 
 // Returns what an option holds after its own settings, or none if a count goes over its limit.

@@ -3,30 +3,40 @@
 import ./option { Option, can_be_passed }
 import ./problem { Problem, quoted }
 
-pub type Table { pub readonly options: List<Option> }
+pub type Table { pub readonly options: List<Option>, pub readonly commands: List<Text> }
 
-// Checks and copies a table. A record's values are in the order of `options`.
-export fn Table.new(options: [Option]) -> Table fails Problem {
-  for index, option in options {
-    if option_flaw(option) is some(flaw) { fail bad_option(index, option, flaw) }
-    if options[..index].any(earlier => earlier.name == option.name) {
-      fail bad_option(index, option, "has the same name as an earlier option")
-    }
-
-    if option.letter is not none
-        and options[..index].any(earlier => earlier.letter == option.letter) {
-      fail bad_option(index, option, "has the same letter as an earlier option")
-    }
-  }
-
-  Table { options }
+// Checks and copies a table. A record's values are in the order of `options`, and `commands` has
+// the names of the subcommands.
+export fn Table.new(options: [Option], commands: [Text] = []) -> Table fails Problem {
+  check_commands(commands)
+  check_options(options, commands.size)
+  Table { options, commands }
 }
 
-fn option_flaw(option: Option) -> Str? {
-  if not is_name(option.name) {
-    return "needs a name that has no = or zero byte, and doesn't begin with a dash"
+fn check_commands(commands: [Text]) fails Problem {
+  for index, name in commands {
+    if not is_name(name) { fail bad_table("subcommand {quoted(name)} {needs_name}") }
+    if commands[..index].has(name) { fail bad_table("subcommand {quoted(name)} is listed twice") }
   }
+}
 
+fn check_options(options: [Option], command_count: Size) fails Problem {
+  for index, option in options {
+    if option_flaw(option, command_count) is some(flaw) { fail bad_option(index, option, flaw) }
+    if options[..index].any(earlier => clash(earlier, option)) {
+      fail bad_option(index, option, "has the name or the letter of an earlier option")
+    }
+  }
+}
+
+// Two options may have the same name or letter only if they belong to different subcommands.
+fn clash(a: Option, b: Option) -> Bool {
+  look_alike = a.name == b.name or (a.letter is not none and a.letter == b.letter)
+  look_alike and (a.commands.is_empty() or a.commands.any(command => b.belongs_to(command)))
+}
+
+fn option_flaw(option: Option, command_count: Size) -> Str? {
+  if not is_name(option.name) { return needs_name }
   if option.name.starts_with("no-") { return "can't begin with no-, which is for negations" }
   if option.letter is some(letter) and (letter == '-' or not '!' <= letter <= '~') {
     return "needs a letter that's printable ASCII, and not a space or a dash"
@@ -37,9 +47,15 @@ fn option_flaw(option: Option) -> Str? {
     return "needs one or more different words, with no zero byte"
   }
 
+  if option.commands.any(command => command >= command_count) {
+    return "belongs to a subcommand that isn't in the table"
+  }
+
   if not option.allows(option.default_value) { return "doesn't allow its own default" }
   none
 }
+
+const needs_name = "needs a name that has no = or zero byte, and doesn't begin with a dash"
 
 fn is_name(name: Str) -> Bool {
   not name.is_empty() and name[0] != '-' and not name.has('=') and can_be_passed(name)
@@ -54,5 +70,7 @@ fn are_choices(words: [Text]) -> Bool {
 }
 
 fn bad_option(index: Size, option: Option, flaw: Str) -> Problem {
-  Problem { reason: :bad_table, message: "option {quoted(option.name)} {flaw}", option: index }
+  Problem { ..bad_table("option {quoted(option.name)} {flaw}"), option: index }
 }
+
+fn bad_table(message: Str) -> Problem { Problem { reason: :bad_table, message } }

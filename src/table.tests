@@ -24,6 +24,24 @@ test "a letter has to be printable, and to have one meaning" {
   expect Table([first, Option { ..flag("second"), letter }]) fails Problem { option: 1, .. }
 }
 
+test "a subcommand needs a name of its own" {
+  expect Table([], ["run", each("", "-x", "a\0", "run")]) fails Problem { reason: :bad_table, .. }
+}
+
+test "options may look alike only if they share no subcommand" {
+  commands: List<Text> = ["run", "work", "status"]
+  first = Option { ..flag("force"), letter: 'f', commands: [0, 1] }
+  second = each(flag("force"), Option { ..flag("fast"), letter: 'f' })
+  expect Table([first, Option { ..second, commands: [2] }], commands) succeeds
+  expect Table([first, Option { ..second, commands: [2, 1] }], commands) fails Problem { .. }
+  expect Table([first, second], commands) fails Problem { .. }
+  expect Table([second, first], commands) fails Problem { .. }
+}
+
+test "an option's subcommands have to be in the table" {
+  expect Table([Option { ..flag("x"), commands: [1] }], ["run"]) fails Problem { option: 0, .. }
+}
+
 test accepts {
   :flag, :flag(true)                             => true
   :flag, :unset                                  => false

@@ -17,13 +17,18 @@
 
 #define PARSE(table, ...) parse(table, (char *[]){"test", __VA_ARGS__, NULL})
 
+enum { RUN, WORK };
+
+static const argot_Text commands[] = {[RUN] = ARGOT_NAME("run"), [WORK] = ARGOT_NAME("work")};
+
 enum { VERBOSE, QUIET, JOBS, LOG, PREFIX, MODE, ENV, TAG };
 
 static const argot_Option options[] = {
   [VERBOSE] = {.name = ARGOT_NAME("verbose"), .letter = ARGOT_LETTER('v'), .kind = ARGOT_KIND_COUNT(3),
                .default_value = ARGOT_NUMBER(0)},
   [QUIET] = {.name = ARGOT_NAME("quiet"), .kind = ARGOT_KIND_FLAG, .default_value = ARGOT_FLAG(false)},
-  [JOBS] = {.name = ARGOT_NAME("jobs"), .kind = ARGOT_KIND_NUMBER(1, 64), .default_value = ARGOT_NUMBER(1)},
+  [JOBS] = {.name = ARGOT_NAME("jobs"), .kind = ARGOT_KIND_NUMBER(1, 64), .default_value = ARGOT_NUMBER(1),
+            .commands = ARGOT_COMMANDS(RUN)},
   [LOG] = {.name = ARGOT_NAME("log"), .kind = ARGOT_KIND_TEXT, .default_value = ARGOT_UNSET},
   [PREFIX] = {.name = ARGOT_NAME("prefix"), .kind = ARGOT_KIND_TEXT, .default_value = ARGOT_TEXT("out-")},
   [MODE] = {.name = ARGOT_NAME("mode"), .kind = ARGOT_KIND_CHOICE(ARGOT_NAME("safe"), ARGOT_NAME("fast")),
@@ -60,9 +65,9 @@ static void test_defaults(const argot_Table *table) {
 }
 
 static void test_values(const argot_Table *table) {
-  argot_Record record = accepted(PARSE(table, "-vv", "--quiet", "--jobs", "8", "--log=", "--mode=fast", "\xff"));
+  argot_Record record = accepted(PARSE(table, "-vv", "run", "--quiet", "--jobs", "8", "--log=", "--mode=fast", "\xff"));
   const argot_Value *values = record.values.data;
-  EXPECT(values[VERBOSE].number == 2);
+  EXPECT(record.command.is_some && record.command.value == RUN && values[VERBOSE].number == 2);
   EXPECT(values[QUIET].flag && values[JOBS].number == 8 && values[MODE].choice == 1);
   EXPECT(values[LOG].kind == argot_Value_text && values[LOG].text.size == 0);
   EXPECT(record.operands.size == 1 && EQUALS(record.operands.data[0], "\xff"));
@@ -70,7 +75,7 @@ static void test_values(const argot_Table *table) {
 }
 
 static void test_problem(const argot_Table *table) {
-  argot_Problem problem = refused(PARSE(table, "--quiet", "--jobs=\x1b"));
+  argot_Problem problem = refused(PARSE(table, "run", "--jobs=\x1b"));
   EXPECT(problem.reason == argot_Reason_bad_value);
   EXPECT(problem.option.is_some && problem.option.value == JOBS);
   EXPECT(problem.argument.is_some && problem.argument.value == 1);
@@ -80,13 +85,14 @@ static void test_problem(const argot_Table *table) {
 
 static void test_bad_table(void) {
   argot_Option twice[] = {options[QUIET], options[QUIET]};
-  argot_TableOrProblem made = argot_Table_new((argot_OptionSlice)ARGOT_ALL(twice));
+  argot_TableOrProblem made = argot_Table_new((argot_OptionSlice)ARGOT_ALL(twice), (argot_TextSlice){0});
   EXPECT(made.kind == argot_TableOrProblem_failed && made.failed.reason == argot_Reason_bad_table);
   argot_drop_Problem(&made.failed);
 }
 
 int main(void) {
-  argot_TableOrProblem made = argot_Table_new((argot_OptionSlice)ARGOT_ALL(options));
+  argot_TableOrProblem made =
+    argot_Table_new((argot_OptionSlice)ARGOT_ALL(options), (argot_TextSlice)ARGOT_ALL(commands));
   EXPECT(made.kind == argot_TableOrProblem_ok);
 
   test_defaults(&made.ok);
