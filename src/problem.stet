@@ -14,6 +14,8 @@ pub type Reason =
   | unexpected_value
   // A value isn't of its option's type, or is out of range.
   | bad_value
+  // Two options that exclude each other both differ from their defaults.
+  | conflict
 
 // Why a call was refused.
 pub data Problem {

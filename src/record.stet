@@ -25,7 +25,20 @@ pub fn record_of(table: Table, take line: Line) -> Record fails Problem {
     values.push(value)
   }
 
+  check_conflicts(table, values)
   Record { command: line.command, values, operands: line.operands }
+}
+
+fn check_conflicts(table: Table, values: [Value]) fails Problem {
+  for conflict in table.conflicts {
+    first = table.options[conflict.first]
+    second = table.options[conflict.second]
+    if values[conflict.first] != first.default_value
+        and values[conflict.second] != second.default_value {
+      message = "--{second.name} can't be used with --{first.name}"
+      fail Problem { reason: :conflict, message, option: conflict.second }
+    }
+  }
 }
 
 // Returns what an option holds after its own settings, or none if a count goes over its limit.

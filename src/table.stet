@@ -3,14 +3,30 @@
 import ./option { Option, can_be_passed }
 import ./problem { Problem, quoted }
 
-pub type Table { pub readonly options: List<Option>, pub readonly commands: List<Text> }
+// Two options, by their indexes, that can't both differ from their defaults.
+pub data Conflict { first: Size, second: Size }
+
+pub type Table {
+  pub readonly options: List<Option>,
+  pub readonly commands: List<Text>,
+  pub readonly conflicts: List<Conflict>,
+}
 
 // Checks and copies a table. A record's values are in the order of `options`, and `commands` has
 // the names of the subcommands.
-export fn Table.new(options: [Option], commands: [Text] = []) -> Table fails Problem {
+export fn Table.new(options: [Option], commands: [Text] = [], conflicts: [Conflict] = []) -> Table
+    fails Problem {
   check_commands(commands)
   check_options(options, commands.size)
-  Table { options, commands }
+  if not conflicts.all(conflict => conflict.is_within(options.size)) {
+    fail bad_table("a conflict needs two different options that are in the table")
+  }
+
+  Table { options, commands, conflicts }
+}
+
+fn Conflict.is_within(self, option_count: Size) -> Bool {
+  @first != @second and @first < option_count and @second < option_count
 }
 
 fn check_commands(commands: [Text]) fails Problem {

@@ -42,6 +42,13 @@ test "an option's subcommands have to be in the table" {
   expect Table([Option { ..flag("x"), commands: [1] }], ["run"]) fails Problem { option: 0, .. }
 }
 
+test "a conflict is between two of the table's options" {
+  options = [flag("a"), flag("b")]
+  expect Table(options, [], [Conflict { first: 1, second: 0 }]) succeeds
+  (first, second) = each((0, 0), (0, 2), (2, 0))
+  expect Table(options, [], [Conflict { first, second }]) fails Problem { reason: :bad_table, .. }
+}
+
 test accepts {
   :flag, :flag(true)                             => true
   :flag, :unset                                  => false

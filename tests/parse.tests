@@ -89,7 +89,7 @@ test "a bad value is refused even if a later one would replace it" {
 }
 
 test "a count goes up each time, as far as its limit" {
-  expect value("verbose", ["--verbose", "--quiet", "--verbose"]) == :number(2)
+  expect value("verbose", ["--verbose", "--color", "--verbose"]) == :number(2)
   expect value("verbose", ["--verbose=2", "--verbose"]) == :number(3)
   expect refusal(["--verbose=3", "--verbose"]) == Problem {
     reason: :bad_value,
@@ -130,7 +130,10 @@ test "a negation takes no value" {
 
 // ## Letters
 
-test "letters may be bundled" { expect parse(["-vqv"]) == parse(["--verbose=2", "--quiet"]) }
+test "letters may be bundled" {
+  expect parse(["-vqv", "--no-quiet"]) == parse(["--verbose=2"])
+  expect parse(["-vqv", "--no-verbose"]) == parse(["--quiet"])
+}
 
 test "a letter's value is the rest of its bundle, or else the next argument" {
   expected = parse(["--verbose", "--jobs=4"])
@@ -182,4 +185,19 @@ test "a full name is never taken for an abbreviation" {
 test "nothing at all isn't an abbreviation" {
   single = Table([Option { name: "log", kind: :text, default_value: text("a") }])
   expect argot.parse(single, ["--=b"]) fails Problem { reason: :unknown_option, .. }
+}
+
+// ## Conflicts
+
+test "options that conflict are refused in either order" {
+  expect refusal([each("-vq", "-qv")]) == Problem {
+    reason: :conflict,
+    message: "--quiet can't be used with --verbose",
+    option: index_of("quiet"),
+  }
+}
+
+test "an option that ends up at its default conflicts with nothing" {
+  expect parse(["--verbose=0", "--quiet"]) == parse(["--quiet"])
+  expect parse(["--quiet", "--verbose", "--no-quiet"]) == parse(["--verbose"])
 }

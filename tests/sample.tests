@@ -4,7 +4,7 @@ import /argot
 import /src/option { Bounds, Option, Value }
 import /src/problem { Problem }
 import /src/record { Record }
-import /src/table { Table }
+import /src/table { Conflict, Table }
 
 pub fn flag(name: Str) -> Option { Option { name, kind: :flag, default_value: :flag(false) } }
 
@@ -16,7 +16,7 @@ pub fn owned(items: [[u8]]) -> List<List<u8>> { items.map(item => copy item) }
 
 pub fn batch_table() -> Table {
   any_int = Bounds { min: Int.min_value(), max: Int.max_value() }
-  Table([
+  options = [
     Option { name: "verbose", letter: 'v', kind: :count(3), default_value: :number(0) },
     Option { ..flag("quiet"), letter: 'q' },
     Option { name: "color", kind: :flag, default_value: :flag(true) },
@@ -31,7 +31,9 @@ pub fn batch_table() -> Table {
     Option { name: "log-level", kind: :choice(["info", "debug"]), default_value: :choice(0) },
     Option { name: "prefix", kind: :text, default_value: text("out-") },
     Option { name: "env", letter: 'e', kind: :list, default_value: list(["LANG=C"]) },
-  ])
+  ]
+
+  Table(options, conflicts: [Conflict { first: 0, second: 1 }])
 }
 
 pub fn parse(arguments: [[u8]]) -> Record { argot.parse(batch_table(), arguments) }

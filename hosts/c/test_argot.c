@@ -37,6 +37,8 @@ static const argot_Option options[] = {
   [TAG] = {.name = ARGOT_NAME("tag"), .kind = ARGOT_KIND_LIST, .default_value = ARGOT_EMPTY_LIST},
 };
 
+static const argot_Conflict conflicts[] = {{.first = VERBOSE, .second = QUIET}};
+
 static argot_RecordOrProblem parse(const argot_Table *table, char *const argv[]) {
   int argc = 0;
   while (argv[argc]) argc++;
@@ -65,10 +67,10 @@ static void test_defaults(const argot_Table *table) {
 }
 
 static void test_values(const argot_Table *table) {
-  argot_Record record = accepted(PARSE(table, "-vv", "run", "--quiet", "--jobs", "8", "--log=", "--mode=fast", "\xff"));
+  argot_Record record = accepted(PARSE(table, "-vv", "run", "--jobs", "8", "--log=", "--mode=fast", "\xff"));
   const argot_Value *values = record.values.data;
   EXPECT(record.command.is_some && record.command.value == RUN && values[VERBOSE].number == 2);
-  EXPECT(values[QUIET].flag && values[JOBS].number == 8 && values[MODE].choice == 1);
+  EXPECT(values[JOBS].number == 8 && values[MODE].choice == 1);
   EXPECT(values[LOG].kind == argot_Value_text && values[LOG].text.size == 0);
   EXPECT(record.operands.size == 1 && EQUALS(record.operands.data[0], "\xff"));
   argot_drop_Record(&record);
@@ -81,18 +83,24 @@ static void test_problem(const argot_Table *table) {
   EXPECT(problem.argument.is_some && problem.argument.value == 1);
   EXPECT(EQUALS(problem.message, "--jobs needs a whole number from 1 to 64, not '\\x1b'"));
   argot_drop_Problem(&problem);
+
+  problem = refused(PARSE(table, "--quiet", "-v"));
+  EXPECT(problem.reason == argot_Reason_conflict && !problem.argument.is_some);
+  argot_drop_Problem(&problem);
 }
 
 static void test_bad_table(void) {
   argot_Option twice[] = {options[QUIET], options[QUIET]};
-  argot_TableOrProblem made = argot_Table_new((argot_OptionSlice)ARGOT_ALL(twice), (argot_TextSlice){0});
+  argot_TableOrProblem made = argot_Table_new((argot_OptionSlice)ARGOT_ALL(twice), (argot_TextSlice){0},
+                                              (argot_ConflictSlice){0});
   EXPECT(made.kind == argot_TableOrProblem_failed && made.failed.reason == argot_Reason_bad_table);
   argot_drop_Problem(&made.failed);
 }
 
 int main(void) {
   argot_TableOrProblem made =
-    argot_Table_new((argot_OptionSlice)ARGOT_ALL(options), (argot_TextSlice)ARGOT_ALL(commands));
+    argot_Table_new((argot_OptionSlice)ARGOT_ALL(options), (argot_TextSlice)ARGOT_ALL(commands),
+                    (argot_ConflictSlice)ARGOT_ALL(conflicts));
   EXPECT(made.kind == argot_TableOrProblem_ok);
 
   test_defaults(&made.ok);
