@@ -2,6 +2,7 @@
 
 import ./option { Option }
 import ./problem { Problem, quoted }
+import ./suggest
 import ./table { Table }
 
 // A long way to name an option: `--NAME`, or `--no-NAME`.
@@ -39,12 +40,12 @@ pub fn find_letter(table: Table, command: Size?, bundle: [u8], at: Size) -> Size
 
   letter = bundle[at]
   find_option(table, command, option => option.letter == letter)
-    else fail unknown_letter(bundle, at)
+    else fail unknown_letter(table, command, bundle, at)
 }
 
 // A subcommand has to be given in full, since it decides what the program does.
 pub fn find_command(table: Table, typed: [u8]) -> Size fails Problem {
-  table.commands.find_where(name => name.bytes == typed) else fail unknown_command(typed)
+  table.commands.find_where(name => name.bytes == typed) else fail unknown_command(table, typed)
 }
 
 // Fails if the only options that match belong to other subcommands.
@@ -62,7 +63,7 @@ fn find_option(table: Table, command: Size?, matches: pure fn(Option) -> Bool) -
 fn expand(table: Table, command: Size?, typed: [u8]) -> Spelling fails Problem {
   fitting =
     spellings(table, command).filter(spelling => spelling.word(table).bytes.starts_with(typed))
-  if typed.is_empty() or fitting.is_empty() { fail unknown_option(typed) }
+  if typed.is_empty() or fitting.is_empty() { fail unknown_option(table, command, typed) }
   if fitting.size > 1 { fail ambiguous_option(table, typed, fitting) }
 
   index = fitting[0].option
@@ -86,20 +87,44 @@ fn spellings(table: Table, command: Size?) -> List<Spelling> {
 
 // ## Refusals
 
-fn unknown_option(typed: [u8]) -> Problem {
-  Problem { reason: :unknown_option, message: "unknown option {quoted(concat(["--", typed]))}" }
+fn unknown_option(table: Table, command: Size?, typed: [u8]) -> Problem {
+  message = "unknown option {quoted(concat(["--", typed]))}"
+  with_likely_option(Problem { reason: :unknown_option, message }, table, command, typed)
 }
 
-fn unknown_letter(bundle: [u8], at: Size) -> Problem {
+// The usual slips are a letter in the wrong case, and a long name with only one dash.
+fn unknown_letter(table: Table, command: Size?, bundle: [u8], at: Size) -> Problem {
   require at < bundle.size
 
   size = if bundle.decode_char(at) is some((_, char_size)) { char_size } else { 1 }
   message = "unknown option {quoted(concat(["-", bundle[at..].first_items(size)]))}"
-  Problem { reason: :unknown_option, message }
+  problem = with_likely_option(
+    Problem { reason: :unknown_option, message },
+    table,
+    command,
+    bundle[1..].cut('=').0,
+  )
+  if problem.suggestion is not none { return problem }
+
+  for option in table.options {
+    if option.letter is some(letter)
+        and letter.lower_ascii() == bundle[at].lower_ascii()
+        and option.belongs_to(command) {
+      return suggest.with_suggestion(problem, "-{Char(letter)}")
+    }
+  }
+
+  problem
 }
 
-fn unknown_command(typed: [u8]) -> Problem {
-  Problem { reason: :unknown_command, message: "unknown subcommand {quoted(typed)}" }
+fn with_likely_option(take problem: Problem, table: Table, command: Size?, typed: [u8]) -> Problem {
+  words = spellings(table, command).map(spelling => spelling.word(table))
+  suggest.with_likely_word(problem, typed, words, dashes: "--")
+}
+
+fn unknown_command(table: Table, typed: [u8]) -> Problem {
+  problem = Problem { reason: :unknown_command, message: "unknown subcommand {quoted(typed)}" }
+  suggest.with_likely_word(problem, typed, table.commands)
 }
 
 fn ambiguous_option(table: Table, typed: [u8], fitting: [Spelling]) -> Problem {

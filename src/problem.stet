@@ -22,6 +22,8 @@ pub data Problem {
   reason: Reason,
   // One line that's safe to print, whatever bytes it quotes.
   message: Text,
+  // The option, subcommand or choice that was likely meant. The message mentions it too.
+  suggestion: Text? = none,
   // The option that it's about, as an index into the table's options.
   option: Size? = none,
   // The argument that it's about, as an index into the list that was parsed.

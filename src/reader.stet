@@ -4,6 +4,7 @@ import ./line { Change, Line, Setting }
 import ./lookup
 import ./option { Option, Value, can_be_passed }
 import ./problem { Problem, Reason, quoted }
+import ./suggest
 import ./table { Table }
 
 type Reader {
@@ -117,8 +118,7 @@ fn with_value(table: Table, index: Size, text: [u8]) -> Setting fails Problem {
     fail refusal(table, index, :unexpected_value, "takes no value")
   }
 
-  change = change_for(option, text)
-    else fail refusal(table, index, :bad_value, "needs {option.wanted()}, not {quoted(text)}")
+  change = change_for(option, text) else fail bad_value(table, index, text)
   Setting { option: index, change }
 }
 
@@ -133,6 +133,13 @@ fn change_for(option: Option, text: [u8]) -> Change? {
   }
 
   if option.allows(value) { :set(value) } else { none }
+}
+
+fn bad_value(table: Table, index: Size, text: [u8]) -> Problem {
+  option = table.options[index]
+  problem = refusal(table, index, :bad_value, "needs {option.wanted()}, not {quoted(text)}")
+  :choice(words) = option.kind else return problem
+  suggest.with_likely_word(problem, text, words)
 }
 
 fn refusal(table: Table, index: Size, reason: Reason, complaint: Str) -> Problem {

@@ -70,3 +70,9 @@ test "an abbreviation competes with the whole table until there's a subcommand" 
 test "another subcommand's full name isn't an abbreviation" {
   expect parse(["run", "--time", "1"]) fails Problem { reason: :misplaced_option, .. }
 }
+
+test "a subcommand is suggested, and only its own options are" {
+  expect parse([each("stat", "stauts")]) fails Problem { suggestion: "status", .. }
+  expect parse(["run", "--froce"]) fails Problem { suggestion: "--force", .. }
+  expect parse(["status", each("--froce", "-F")]) fails Problem { suggestion: none, .. }
+}

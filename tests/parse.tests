@@ -201,3 +201,32 @@ test "an option that ends up at its default conflicts with nothing" {
   expect parse(["--verbose=0", "--quiet"]) == parse(["--quiet"])
   expect parse(["--quiet", "--verbose", "--no-quiet"]) == parse(["--verbose"])
 }
+
+// ## Suggestions
+
+fn suggestion(argument: Str) -> Text? { refusal([argument]).suggestion }
+
+test suggestion {
+  "--verbsoe"        => "--verbose"
+  "--colour"         => "--color"
+  "--no-colour"      => "--no-color"
+  "--log_level=info" => "--log-level"
+  "--JOBS=2"         => "--jobs"
+  "--log-level=deb"  => "debug"
+  "--log-level=inof" => "info"
+  "-quiet"           => "--quiet"
+  "-offset=3"        => "--offset"
+  "-V"               => "-v"
+  "--zebra"          => none
+  "--log-level="     => none
+  "-z"               => none
+}
+
+test "a slip is refused, and the message has the suggestion" {
+  expect refusal(["--jbos=2"]) == Problem {
+    reason: :unknown_option,
+    message: "unknown option '--jbos' (did you mean '--jobs'?)",
+    suggestion: "--jobs",
+    argument: 0,
+  }
+}
