@@ -2,10 +2,17 @@
 
 import ./src/problem { Problem }
 import ./src/reader
-import ./src/record { Record, record_of }
+import ./src/record { Record, line_of, record_of }
 import ./src/table { Table }
+import ./src/writer
 
 // Parses a program's arguments, which don't include its own name.
 export fn parse(table: Table, arguments: [[u8]]) -> Record fails Problem {
   record_of(table, reader.read_line(table, arguments))
+}
+
+// Writes arguments that parse back to this record, and leaves out each option that has its default.
+// They don't include the program's name.
+export fn write(table: Table, record: Record) -> List<List<u8>> fails Problem {
+  writer.write_line(table, line_of(table, record))
 }

@@ -1,10 +1,11 @@
 // What an argument list says, apart from how it's spelled. A Line is the halfway point in both
-// directions: arguments are read into one, and a record is worked out from that.
+// directions, between the arguments and the record.
 
 import ./option { Value }
 
 // What one mention of an option does to it.
 pub type Change =
+  // Replaces the value. A list is only ever set to be empty.
   | set(Value)
   // Adds one to a count.
   | increment

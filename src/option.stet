@@ -1,6 +1,6 @@
 // One row of a caller's table, and the values that it may hold.
 
-import ./problem { quoted }
+import ./problem { Problem, quoted }
 
 // The numbers from `min` to `max`, including both.
 pub data Bounds { min: Int, max: Int }
@@ -48,6 +48,12 @@ pub fn Option.belongs_to(self, command: Size?) -> Bool {
 // A C string ends at its first zero byte, so an argument that had one would be cut short.
 pub fn can_be_passed(bytes: [u8]) -> Bool { not bytes.has(0) }
 
+pub fn check_operand(operand: [u8]) fails Problem {
+  if not can_be_passed(operand) {
+    fail Problem { reason: :bad_value, message: "operand {quoted(operand)} has a zero byte" }
+  }
+}
+
 pub fn Option.allows(self, value: Value) -> Bool {
   match value {
     :unset => @default_value is :unset and @kind is :number(_) | :text | :choice(_)
@@ -76,10 +82,11 @@ pub fn Option.negation(self) -> Value? {
 // What the option allows, worded for a message.
 pub fn Option.wanted(self) -> Text {
   match @kind {
-    :flag => "on or off"
+    :flag => "to be on or off"
     :count(limit) => "a count from 0 to {limit}"
     :number(bounds) => "a whole number from {bounds.min} to {bounds.max}"
-    :text | :list => "text with no zero byte"
+    :text => "text with no zero byte"
+    :list => "items with no zero byte"
     :choice(words) => "one of {words.map(word => quoted(word)).join(", ")}"
   }
 }

@@ -16,6 +16,8 @@ pub type Reason =
   | bad_value
   // Two options that exclude each other both differ from their defaults.
   | conflict
+  // A record has the wrong number of values, or a subcommand that isn't in the table.
+  | bad_record
 
 // Why a call was refused.
 pub data Problem {

@@ -2,7 +2,7 @@
 
 import ./line { Change, Line, Setting }
 import ./lookup
-import ./option { Option, Value, can_be_passed }
+import ./option { Option, Value, can_be_passed, check_operand }
 import ./problem { Problem, Reason, quoted }
 import ./suggest
 import ./table { Table }
@@ -54,10 +54,7 @@ fn Reader.read(edit self, table: Table, argument: [u8]) fails Problem {
 pub fn looks_like_option(argument: [u8]) -> Bool { argument.size >= 2 and argument[0] == '-' }
 
 fn Reader.read_operand(edit self, operand: [u8]) fails Problem {
-  if not can_be_passed(operand) {
-    fail Problem { reason: :bad_value, message: "operand {quoted(operand)} has a zero byte" }
-  }
-
+  check_operand(operand)
   @line.operands.push(operand)
 }
 
