@@ -1,5 +1,6 @@
 // Parses argument lists into typed records, and writes records back as short argument lists.
 
+import ./src/edits
 import ./src/problem { Problem }
 import ./src/reader
 import ./src/record { Record, line_of, record_of }

@@ -16,7 +16,7 @@ pub type Reason =
   | bad_value
   // Two options that exclude each other both differ from their defaults.
   | conflict
-  // A record has the wrong number of values, or a subcommand that isn't in the table.
+  // A record or an edit has options or a subcommand that aren't the table's.
   | bad_record
 
 // Why a call was refused.

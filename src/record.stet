@@ -80,7 +80,7 @@ fn settings_for(index: Size, option: Option, value: Value) -> List<Setting> {
 
 // ## Checks
 
-fn check_record(table: Table, record: Record) fails Problem {
+pub fn check_record(table: Table, record: Record) fails Problem {
   check_shape(table, record.command, record.values.size)
   for index, value in record.values { check_value(table, record.command, index, value) }
   for operand in record.operands { check_operand(operand) }
