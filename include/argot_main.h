@@ -44,15 +44,23 @@
 #define ARGOT_FLAG(is_on) {.kind = argot_Value_flag, .flag = (is_on)}
 #define ARGOT_NUMBER(n) {.kind = argot_Value_number, .number = (n)}
 #define ARGOT_TEXT(literal) {.kind = argot_Value_text, .text = ARGOT_BYTES(literal)}
+#define ARGOT_STRING(string) {.kind = argot_Value_text, .text = argot_lend(string)}  // Not for a static table.
 #define ARGOT_CHOICE(index) {.kind = argot_Value_choice, .choice = (index)}
 #define ARGOT_LIST(...) {.kind = argot_Value_list, .list = ARGOT_ITEMS(argot_U8List, __VA_ARGS__)}
 #define ARGOT_EMPTY_LIST {.kind = argot_Value_list, .list = {NULL, 0, 0}}
 
+// An edit, for argot_edited. `new_value` is one of the values above.
+#define ARGOT_SET(option, new_value) {.kind = argot_Edit_set, .set = {(option), new_value}}
+#define ARGOT_RESET(option) {.kind = argot_Edit_reset, .reset = (option)}
+#define ARGOT_APPEND(option, string) {.kind = argot_Edit_append, .append = {(option), argot_lend(string)}}
+#define ARGOT_SET_OPERANDS(items, count) {.kind = argot_Edit_set_operands, .set_operands = {(items), (count), 0}}
+#define ARGOT_SET_COMMAND(command) {.kind = argot_Edit_set_command, .set_command = {true, (command)}}
+
 // ---- Conversions ----
 
-// Borrows a C string.
-static inline argot_Bytes argot_bytes(const char *string) {
-  return (argot_Bytes){(const uint8_t *)string, strlen(string)};
+// Lends a C string to the library, as a text value, a list's item or an operand.
+static inline argot_U8List argot_lend(const char *string) {
+  return (argot_U8List){(uint8_t *)string, strlen(string), 0};
 }
 
 // Parses main's arguments, apart from the program's name. So a problem's `argument` is one less than
@@ -61,11 +69,35 @@ static inline argot_RecordOrProblem argot_parse_argv(const argot_Table *table, i
   size_t count = argc > 0 ? (size_t)argc - 1 : 0;
   argot_Bytes *arguments = malloc((count + 1) * sizeof *arguments);
   if (!arguments) abort();
-  for (size_t i = 0; i < count; i++) arguments[i] = argot_bytes(argv[i + 1]);
+  for (size_t i = 0; i < count; i++) {
+    arguments[i] = (argot_Bytes){(const uint8_t *)argv[i + 1], strlen(argv[i + 1])};
+  }
 
   argot_RecordOrProblem parsed = argot_parse(table, (argot_BytesSlice){arguments, count});
   free(arguments);
   return parsed;
+}
+
+// Makes an argv for exec or posix_spawn from what argot_write returned: `program`, the arguments and
+// then NULL. The pointers and their strings are one block, so free it with one call of free.
+static inline char **argot_to_argv(const char *program, const argot_U8ListList *arguments) {
+  size_t count = arguments->size + 1;
+  size_t size = (count + 1) * sizeof(char *) + strlen(program) + 1;
+  for (size_t i = 0; i < arguments->size; i++) size += arguments->data[i].size + 1;
+  char **argv = malloc(size);
+  if (!argv) abort();
+
+  char *next = (char *)(argv + count + 1);
+  for (size_t i = 0; i < count; i++) {
+    argot_U8List argument = i == 0 ? argot_lend(program) : arguments->data[i - 1];
+    argv[i] = next;
+    if (argument.size > 0) memcpy(next, argument.data, argument.size);
+    next += argument.size;
+    *next++ = '\0';
+  }
+
+  argv[count] = NULL;
+  return argv;
 }
 
 #endif

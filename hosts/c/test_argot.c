@@ -84,9 +84,58 @@ static void test_problem(const argot_Table *table) {
   EXPECT(EQUALS(problem.message, "--jobs needs a whole number from 1 to 64, not '\\x1b'"));
   argot_drop_Problem(&problem);
 
+  problem = refused(PARSE(table, "--queit"));
+  EXPECT(problem.suggestion.is_some && EQUALS(problem.suggestion.value, "--quiet"));
+  argot_drop_Problem(&problem);
+
   problem = refused(PARSE(table, "--quiet", "-v"));
   EXPECT(problem.reason == argot_Reason_conflict && !problem.argument.is_some);
   argot_drop_Problem(&problem);
+}
+
+static void expect_written(const argot_Table *table, const argot_Record *record, char *const expected[]) {
+  argot_U8ListListOrProblem written = argot_write(table, record);
+  EXPECT(written.kind == argot_U8ListListOrProblem_ok);
+  char **argv = argot_to_argv("test", &written.ok);
+  argot_drop_U8ListList(&written.ok);
+
+  size_t i = 0;
+  for (; expected[i]; i++) EXPECT(argv[i] && !strcmp(argv[i], expected[i]));
+  EXPECT(!argv[i]);
+  free(argv);
+}
+
+static void test_edit_and_write(const argot_Table *table) {
+  argot_Record record = accepted(PARSE(table, "-v", "run", "--jobs=8", "--mode=fast", "--", "a", "", "-c"));
+  argot_Edit edits[] = {
+    ARGOT_SET_COMMAND(WORK),
+    ARGOT_RESET(VERBOSE),
+    ARGOT_SET(LOG, ARGOT_STRING("-")),
+    ARGOT_SET(PREFIX, ARGOT_TEXT("")),
+    ARGOT_APPEND(ENV, "A=1"),
+    ARGOT_SET_OPERANDS(record.operands.data + 1, 2),
+  };
+  argot_Record changed = accepted(argot_edited(table, &record, (argot_EditSlice)ARGOT_ALL(edits)));
+
+  // Neither record depends on the other, though the edits pointed into the first.
+  expect_written(table, &record,
+                 (char *[]){"test", "run", "--verbose=1", "--jobs=8", "--mode=fast", "--", "a", "", "-c", NULL});
+  argot_drop_Record(&record);
+  expect_written(table, &changed, (char *[]){"test", "work", "--log=-", "--prefix=", "--mode=fast",
+                                             "--env=LANG=C", "--env=A=1", "--", "", "-c", NULL});
+  argot_drop_Record(&changed);
+}
+
+static void test_edit_in_place(const argot_Table *table) {
+  argot_Record record = accepted(PARSE(table, "run", "--jobs=8"));
+  record.values.data[JOBS].number = 1;
+  expect_written(table, &record, (char *[]){"test", "run", NULL});
+
+  record.values.data[JOBS].number = 65;
+  argot_U8ListListOrProblem written = argot_write(table, &record);
+  EXPECT(written.kind == argot_U8ListListOrProblem_failed && written.failed.reason == argot_Reason_bad_value);
+  argot_drop_Problem(&written.failed);
+  argot_drop_Record(&record);
 }
 
 static void test_bad_table(void) {
@@ -106,6 +155,8 @@ int main(void) {
   test_defaults(&made.ok);
   test_values(&made.ok);
   test_problem(&made.ok);
+  test_edit_and_write(&made.ok);
+  test_edit_in_place(&made.ok);
   test_bad_table();
 
   argot_drop_Table(&made.ok);
