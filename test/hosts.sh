@@ -19,3 +19,49 @@ checked() {
 
 compile test_argot
 checked dist/test_argot
+
+# Runs the batch runner, and compares its exit code, its messages and its workers' sorted output
+# with standard input.
+expect_batch() {
+  status=0
+  checked dist/batch "$@" >dist/batch.out 2>dist/batch.err </dev/null || status=$?
+  { echo "exit $status"; cat dist/batch.err; LC_ALL=C sort dist/batch.out; } >dist/batch.actual
+  diff -u - dist/batch.actual
+}
+
+compile batch
+
+expect_batch -v run -j2 --suf '' -t -x -t '' -- a -b c <<'END'
+exit 0
+starting: work --verbose=1 --suffix= --tag=-x --tag= a
+starting: work --verbose=1 --shard=1 --suffix= --tag=-x --tag= -- -b c
+shard 0: a -> a [-x] []
+shard 1: -b -> -b [-x] []
+shard 1: c -> c [-x] []
+END
+
+expect_batch run --jobs 64 --suffix=.out '' work <<'END'
+exit 0
+shard 0:  -> .out
+shard 1: work -> work.out
+END
+
+expect_batch run --jbos=2 a <<'END'
+exit 2
+batch: unknown option '--jbos' (did you mean '--jobs'?)
+END
+
+expect_batch work --s=1 a <<'END'
+exit 2
+batch: '--s' could be --shard or --suffix
+END
+
+expect_batch -vq run a <<'END'
+exit 2
+batch: --quiet can't be used with --verbose
+END
+
+expect_batch <<'END'
+exit 2
+usage: batch [-v | -q] run [-j JOBS] [-s SUFFIX] [-t TAG]... FILE...
+END

@@ -1,0 +1,149 @@
+// A small batch runner. `batch run` divides its files among some workers, and starts each one as
+// `batch work`, with nearly the options that it was given itself. A worker only says what it got.
+#include <inttypes.h>
+#include <spawn.h>
+#include <stdio.h>
+#include <sys/wait.h>
+
+#include "argot_main.h"
+
+extern char **environ;
+
+enum { EXIT_USAGE = 2, MAX_JOBS = 64 };
+
+enum { RUN, WORK };
+
+static const argot_Text commands[] = {[RUN] = ARGOT_NAME("run"), [WORK] = ARGOT_NAME("work")};
+
+enum { VERBOSE, QUIET, JOBS, SHARD, SUFFIX, TAG };
+
+static const argot_Option options[] = {
+  [VERBOSE] = {.name = ARGOT_NAME("verbose"), .letter = ARGOT_LETTER('v'),
+               .kind = ARGOT_KIND_COUNT(3), .default_value = ARGOT_NUMBER(0)},
+  [QUIET] = {.name = ARGOT_NAME("quiet"), .letter = ARGOT_LETTER('q'),
+             .kind = ARGOT_KIND_FLAG, .default_value = ARGOT_FLAG(false)},
+  [JOBS] = {.name = ARGOT_NAME("jobs"), .letter = ARGOT_LETTER('j'), .commands = ARGOT_COMMANDS(RUN),
+            .kind = ARGOT_KIND_NUMBER(1, MAX_JOBS), .default_value = ARGOT_NUMBER(1)},
+  [SHARD] = {.name = ARGOT_NAME("shard"), .commands = ARGOT_COMMANDS(WORK),
+             .kind = ARGOT_KIND_NUMBER(0, MAX_JOBS - 1), .default_value = ARGOT_NUMBER(0)},
+  [SUFFIX] = {.name = ARGOT_NAME("suffix"), .letter = ARGOT_LETTER('s'), .commands = ARGOT_COMMANDS(RUN, WORK),
+              .kind = ARGOT_KIND_TEXT, .default_value = ARGOT_TEXT(".out")},
+  [TAG] = {.name = ARGOT_NAME("tag"), .letter = ARGOT_LETTER('t'), .commands = ARGOT_COMMANDS(RUN, WORK),
+           .kind = ARGOT_KIND_LIST, .default_value = ARGOT_EMPTY_LIST},
+};
+
+static const argot_Conflict conflicts[] = {{.first = VERBOSE, .second = QUIET}};
+
+// The library's strings have a size and no zero byte at the end, so they're printed with %.*s.
+#define SIZED(string) (int)(string).size, (string).size ? (const char *)(string).data : ""
+
+static void report(argot_Problem *problem) {
+  fprintf(stderr, "batch: %.*s\n", SIZED(problem->message));
+  argot_drop_Problem(problem);
+}
+
+static int work(const argot_Record *record) {
+  const argot_Value *values = record->values.data;
+  if (values[QUIET].flag) return EXIT_SUCCESS;
+
+  for (size_t i = 0; i < record->operands.size; i++) {
+    argot_U8List file = record->operands.data[i];
+    printf("shard %" PRId64 ": %.*s -> %.*s%.*s", values[SHARD].number, SIZED(file), SIZED(file),
+           SIZED(values[SUFFIX].text));
+    for (size_t t = 0; t < values[TAG].list.size; t++) printf(" [%.*s]", SIZED(values[TAG].list.data[t]));
+    putchar('\n');
+    fflush(stdout);  // The workers share this output, so each writes whole lines.
+  }
+
+  return EXIT_SUCCESS;
+}
+
+// Returns the argv for one worker, or NULL after reporting why there's none.
+static char **worker_argv(const char *program, const argot_Table *table, const argot_Record *record,
+                          size_t shard, size_t shard_count) {
+  size_t first = record->operands.size * shard / shard_count;
+  size_t end = record->operands.size * (shard + 1) / shard_count;
+  argot_Edit edits[] = {
+    ARGOT_SET_COMMAND(WORK),  // This also resets --jobs, which only run has.
+    ARGOT_SET(SHARD, ARGOT_NUMBER((int64_t)shard)),
+    ARGOT_SET_OPERANDS(record->operands.data + first, end - first),
+  };
+  argot_RecordOrProblem worker = argot_edited(table, record, (argot_EditSlice)ARGOT_ALL(edits));
+  if (worker.kind == argot_RecordOrProblem_failed) {
+    report(&worker.failed);
+    return NULL;
+  }
+
+  argot_U8ListListOrProblem written = argot_write(table, &worker.ok);
+  argot_drop_Record(&worker.ok);
+  if (written.kind == argot_U8ListListOrProblem_failed) {
+    report(&written.failed);
+    return NULL;
+  }
+
+  char **argv = argot_to_argv(program, &written.ok);
+  argot_drop_U8ListList(&written.ok);
+  return argv;
+}
+
+static bool start(char *const argv[], bool is_verbose, pid_t *worker) {
+  if (is_verbose) {
+    fputs("starting:", stderr);
+    for (size_t i = 1; argv[i]; i++) fprintf(stderr, " %s", argv[i]);
+    fputc('\n', stderr);
+  }
+
+  int error = posix_spawnp(worker, argv[0], NULL, NULL, argv, environ);
+  if (error) fprintf(stderr, "batch: can't start a worker: %s\n", strerror(error));
+  return !error;
+}
+
+static int run(const char *program, const argot_Table *table, const argot_Record *record) {
+  size_t count = (size_t)record->values.data[JOBS].number;
+  if (count > record->operands.size) count = record->operands.size;
+
+  pid_t workers[MAX_JOBS];
+  size_t started = 0;
+  while (started < count) {
+    char **argv = worker_argv(program, table, record, started, count);
+    bool has_started = argv && start(argv, record->values.data[VERBOSE].number > 0, &workers[started]);
+    free(argv);
+    if (!has_started) break;
+    started++;
+  }
+
+  bool has_succeeded = started == count;
+  for (size_t i = 0; i < started; i++) {
+    int status;
+    if (waitpid(workers[i], &status, 0) < 0 || status != 0) has_succeeded = false;
+  }
+
+  return has_succeeded ? EXIT_SUCCESS : EXIT_FAILURE;
+}
+
+int main(int argc, char *argv[]) {
+  argot_TableOrProblem table =
+    argot_Table_new((argot_OptionSlice)ARGOT_ALL(options), (argot_TextSlice)ARGOT_ALL(commands),
+                    (argot_ConflictSlice)ARGOT_ALL(conflicts));
+  if (table.kind == argot_TableOrProblem_failed) {
+    report(&table.failed);
+    return EXIT_FAILURE;
+  }
+
+  int status = EXIT_USAGE;
+  argot_RecordOrProblem parsed = argot_parse_argv(&table.ok, argc, argv);
+  if (parsed.kind == argot_RecordOrProblem_failed) {
+    report(&parsed.failed);
+  } else {
+    const argot_Record *record = &parsed.ok;
+    if (!record->command.is_some) {
+      fputs("usage: batch [-v | -q] run [-j JOBS] [-s SUFFIX] [-t TAG]... FILE...\n", stderr);
+    } else {
+      status = record->command.value == RUN ? run(argv[0], &table.ok, record) : work(record);
+    }
+    argot_drop_Record(&parsed.ok);
+  }
+
+  argot_drop_Table(&table.ok);
+  return status;
+}
