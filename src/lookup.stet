@@ -8,8 +8,42 @@ import ./table { Table }
 // A long way to name an option: `--NAME`, or `--no-NAME`.
 pub data Spelling { option: Size, is_negated: Bool }
 
+pub spec fn word_of(option: Option, is_negated: Bool) -> [u8] {
+  if is_negated { "no-".bytes + option.name.bytes } else { option.name.bytes }
+}
+
+// Whether an option has this spelling, and it may be used after `command`.
+pub spec fn is_usable(table: Table, command: Size?, spelling: Spelling) -> Bool {
+  is_rival(table, command, spelling) and table.options[spelling.option].belongs_to(command)
+}
+
+// Whether an option has this spelling, and an abbreviation has to be told apart from it.
+pub spec fn is_rival(table: Table, command: Size?, spelling: Spelling) -> Bool {
+  spelling.option < table.options.size
+    and (command is none or table.options[spelling.option].belongs_to(command))
+    and (not spelling.is_negated or table.options[spelling.option].negation() is not none)
+}
+
+pub spec fn is_in_full(table: Table, spelling: Spelling, typed: [u8]) -> Bool {
+  spelling.option < table.options.size
+    and word_of(table.options[spelling.option], spelling.is_negated) == typed
+}
+
+pub spec fn fits(table: Table, spelling: Spelling, typed: [u8]) -> Bool {
+  spelling.option < table.options.size
+    and word_of(table.options[spelling.option], spelling.is_negated).starts_with(typed)
+}
+
+pub spec fn fits_only(table: Table, command: Size?, spelling: Spelling, typed: [u8]) -> Bool {
+  fits(table, spelling, typed) and every other: Spelling {
+    if is_rival(table, command, other) and fits(table, other, typed) { other == spelling }
+  }
+}
+
 // The spelling in full, without its two dashes.
-pub fn Spelling.word(self, table: Table) -> Text {
+fn Spelling.word(self, table: Table) -> Text {
+  claim result.bytes == word_of(table.options[@option], @is_negated)
+
   name = table.options[@option].name
   if @is_negated { "no-" + name } else { name }
 }
@@ -17,6 +51,21 @@ pub fn Spelling.word(self, table: Table) -> Text {
 // Finds the spelling for what was typed between `--` and any `=`. `command` is the subcommand that
 // came before it, if any.
 pub fn find_spelling(table: Table, command: Size?, typed: [u8]) -> Spelling fails Problem {
+  claim if succeeds { is_usable(table, command, result) }
+
+  // **Abbreviations.** What's accepted is a full spelling, or the start of exactly one. So no slip
+  // is ever corrected.
+  claim if succeeds {
+    is_in_full(table, result, typed) or fits_only(table, command, result, typed)
+  }
+
+  // A full spelling is always accepted.
+  claim every spelling: Spelling {
+    if is_usable(table, command, spelling) and is_in_full(table, spelling, typed) {
+      succeeds and result == spelling
+    }
+  }
+
   // No name begins with `no-`, so what does can only be a negation.
   is_negated = typed.starts_with("no-")
   name = if is_negated { typed[3..] } else { typed }
@@ -37,6 +86,11 @@ pub fn find_spelling(table: Table, command: Size?, typed: [u8]) -> Spelling fail
 // Finds the option for the letter at `at` in a bundle such as `-vq`.
 pub fn find_letter(table: Table, command: Size?, bundle: [u8], at: Size) -> Size fails Problem {
   require at < bundle.size
+  claim if succeeds {
+    result < table.options.size
+      and table.options[result].letter == bundle[at]
+      and table.options[result].belongs_to(command)
+  }
 
   letter = bundle[at]
   find_option(table, command, option => option.letter == letter)
@@ -45,6 +99,14 @@ pub fn find_letter(table: Table, command: Size?, bundle: [u8], at: Size) -> Size
 
 // A subcommand has to be given in full, since it decides what the program does.
 pub fn find_command(table: Table, typed: [u8]) -> Size fails Problem {
+  claim if succeeds {
+    result < table.commands.size and table.commands[result].bytes == typed
+  }
+
+  claim every index, name in table.commands {
+    if name.bytes == typed { succeeds and result == index }
+  }
+
   table.commands.find_where(name => name.bytes == typed) else fail unknown_command(table, typed)
 }
 
@@ -61,8 +123,16 @@ fn find_option(table: Table, command: Size?, matches: pure fn(Option) -> Bool) -
 
 // Finds the only spelling that begins with an abbreviation.
 fn expand(table: Table, command: Size?, typed: [u8]) -> Spelling fails Problem {
+  claim if succeeds {
+    is_usable(table, command, result) and fits_only(table, command, result, typed)
+  }
+
   fitting =
     spellings(table, command).filter(spelling => spelling.word(table).bytes.starts_with(typed))
+  prove every other: Spelling {
+    fitting.has(other) == (is_rival(table, command, other) and fits(table, other, typed))
+  }
+
   if typed.is_empty() or fitting.is_empty() { fail unknown_option(table, command, typed) }
   if fitting.size > 1 { fail ambiguous_option(table, typed, fitting) }
 
@@ -74,8 +144,14 @@ fn expand(table: Table, command: Size?, typed: [u8]) -> Spelling fails Problem {
 // The spellings that a user might have in mind. Until there's a subcommand that's all of them, or
 // `--t run` could be taken for a global `--trace` when run's `--timeout` was meant.
 fn spellings(table: Table, command: Size?) -> List<Spelling> {
+  claim every spelling: Spelling { result.has(spelling) == is_rival(table, command, spelling) }
+
   var found = List<Spelling>()
   for index, option in table.options {
+    invariant every spelling: Spelling {
+      found.has(spelling) == (spelling.option < index and is_rival(table, command, spelling))
+    }
+
     if command is none or option.belongs_to(command) {
       found.push(Spelling { option: index, is_negated: false })
       if option.negation() is not none { found.push(Spelling { option: index, is_negated: true }) }

@@ -11,6 +11,36 @@ pub type Table {
   pub readonly commands: List<Text>,
   pub readonly conflicts: List<Conflict>,
 }
+  claim are_commands(@commands)
+  claim are_options(@options, @commands.size)
+  claim every conflict in @conflicts { conflict.is_within(@options.size) }
+
+pub spec fn are_commands(commands: [Text]) -> Bool {
+  every index, name in commands {
+    is_name(name) and every i in 0..index { commands[i] != name }
+  }
+}
+
+pub spec fn are_options(options: [Option], command_count: Int) -> Bool {
+  every index, option in options {
+    is_usable(option, command_count) and every i in 0..index { not clash(options[i], option) }
+  }
+}
+
+// What reading and writing rely on.
+pub spec fn is_usable(option: Option, command_count: Int) -> Bool {
+  is_name(option.name)
+    and not option.name.bytes.starts_with("no-")
+    and option.allows(option.default_value)
+    and every command in option.commands { command < command_count }
+    and (if option.kind is :choice(words) { are_words(words) })
+}
+
+pub spec fn are_words(words: [Text]) -> Bool {
+  every index, word in words {
+    can_be_passed(word) and every i in 0..index { words[i] != word }
+  }
+}
 
 // Checks and copies a table. A record's values are in the order of `options`, and `commands` has
 // the names of the subcommands.
@@ -30,6 +60,8 @@ fn Conflict.is_within(self, option_count: Size) -> Bool {
 }
 
 fn check_commands(commands: [Text]) fails Problem {
+  claim succeeds == are_commands(commands)
+
   for index, name in commands {
     if not is_name(name) { fail bad_table("subcommand {quoted(name)} {needs_name}") }
     if commands[..index].has(name) { fail bad_table("subcommand {quoted(name)} is listed twice") }
@@ -37,6 +69,8 @@ fn check_commands(commands: [Text]) fails Problem {
 }
 
 fn check_options(options: [Option], command_count: Size) fails Problem {
+  claim if succeeds { are_options(options, command_count) }
+
   for index, option in options {
     if option_flaw(option, command_count) is some(flaw) { fail bad_option(index, option, flaw) }
     if options[..index].any(earlier => clash(earlier, option)) {
@@ -52,6 +86,8 @@ fn clash(a: Option, b: Option) -> Bool {
 }
 
 fn option_flaw(option: Option, command_count: Size) -> Str? {
+  claim if result is none { is_usable(option, command_count) }
+
   if not is_name(option.name) { return needs_name }
   if option.name.starts_with("no-") { return "can't begin with no-, which is for negations" }
   if option.letter is some(letter) and (letter == '-' or not '!' <= letter <= '~') {
@@ -78,6 +114,8 @@ fn is_name(name: Str) -> Bool {
 }
 
 fn are_choices(words: [Text]) -> Bool {
+  claim if result { are_words(words) }
+
   for index, word in words {
     if not can_be_passed(word) or words[..index].has(word) { return false }
   }
