@@ -3,9 +3,10 @@
 import ./line { Change, Line, Setting }
 import ./lookup
 import ./option { Option, Value, can_be_passed, check_operand }
+import ./plain
 import ./problem { Problem, Reason, quoted }
 import ./suggest
-import ./table { Table }
+import ./table { Table, are_words }
 
 type Reader {
   line: Line = Line {},
@@ -16,8 +17,20 @@ type Reader {
 }
 
 pub fn read_line(table: Table, arguments: [[u8]]) -> Line fails Problem {
+  claim every line: Line {
+    if plain.is_writable(table, line) and plain.spells(table, line, arguments) {
+      succeeds and result == line
+    }
+  }
+
   var reader = Reader {}
   for at, argument in arguments {
+    invariant every line: Line {
+      if plain.is_writable(table, line) and plain.spells(table, line, arguments) {
+        has_read(reader, table, line, at)
+      }
+    }
+
     reader.read(table, argument) catch problem { fail Problem { ..problem, argument: at } }
   }
 
@@ -29,7 +42,60 @@ pub fn read_line(table: Table, arguments: [[u8]]) -> Line fails Problem {
   reader.line
 }
 
+// Whether the reader holds just what's in the first `count` arguments of a Line's plain spelling.
+spec fn has_read(reader: Reader, table: Table, line: Line, count: Int) -> Bool {
+  reader.waiting is none
+    and reader.line.command == (if count == 0 { none } else { line.command })
+    and reader.line.settings
+      == line.settings[..(count - plain.settings_start(line)).clamp(0, line.settings.size)]
+    and reader.options_ended
+      == (plain.has_separator(table, line) and count > plain.settings_end(line))
+    and reader.line.operands
+      == line.operands[..(count - plain.operands_start(table, line)).clamp(0, line.operands.size)]
+}
+
+// Whether the reader has gained this setting, and is otherwise as it was.
+spec fn has_added(before: Reader, after: Reader, setting: Setting) -> Bool {
+  after.line.settings == before.line.settings + [setting]
+    and after.line.command == before.line.command
+    and after.line.operands == before.line.operands
+    and after.waiting == before.waiting
+    and after.options_ended == before.options_ended
+}
+
 fn Reader.read(edit self, table: Table, argument: [u8]) fails Problem {
+  spec before = old self
+  spec is_open = before.waiting is none and not before.options_ended
+
+  claim every command, name in table.commands {
+    if is_open and before.line.command is none and argument == name.bytes {
+      succeeds and self == Reader { ..before, line: Line { ..before.line, command } }
+    }
+  }
+
+  claim every setting: Setting {
+    if is_open
+        and plain.is_writable_setting(table, before.line.command, setting)
+        and plain.spells_setting(table, setting, argument) {
+      succeeds and has_added(before, self, setting)
+    }
+  }
+
+  claim if is_open and argument == "--" {
+    succeeds and self == Reader { ..before, options_ended: true }
+  }
+
+  claim if before.waiting is none
+      and can_be_passed(argument)
+      and (before.options_ended or plain.is_plainly_operand(table, before.line.command, argument)) {
+    succeeds
+      and @line.operands == before.line.operands + [argument]
+      and @line.command == before.line.command
+      and @line.settings == before.line.settings
+      and @waiting is none
+      and @options_ended == before.options_ended
+  }
+
   if @waiting is some(index) {
     @line.settings.push(with_value(table, index, argument))
     @waiting = none
@@ -60,6 +126,13 @@ fn Reader.read_operand(edit self, operand: [u8]) fails Problem {
 
 // Reads `name`, `no-name` or `name=value`.
 fn Reader.read_long(edit self, table: Table, body: [u8]) fails Problem {
+  claim every setting: Setting {
+    if plain.is_writable_setting(table, old @line.command, setting)
+        and body == plain.body_of(table.options[setting.option], setting.change) {
+      succeeds and has_added(old self, self, setting)
+    }
+  }
+
   (name, value) = body.cut('=')
   spelling = lookup.find_spelling(table, @line.command, name)
   index = spelling.option
@@ -121,6 +194,15 @@ fn with_value(table: Table, index: Size, text: [u8]) -> Setting fails Problem {
 
 // Returns none if the option doesn't allow the value that `text` spells.
 fn change_for(option: Option, text: [u8]) -> Change? {
+  claim every change: Change {
+    if (if option.kind is :choice(words) { are_words(words) })
+        and plain.is_writable_change(option, change)
+        and plain.value_text(option, change) is some(written)
+        and written == text {
+      result == change
+    }
+  }
+
   value: Value = match option.kind {
     :flag => return none
     :count(_) | :number(_) => :number(try text.to_int())

@@ -5,13 +5,25 @@
 
 import ./line { Line, Setting }
 import ./option { Option }
+import ./plain
 import ./reader { looks_like_option }
 import ./table { Table }
 
 pub fn write_line(table: Table, line: Line) -> List<List<u8>> {
+  claim plain.spells(table, line, result)
+
   var arguments = List<List<u8>>()
   if line.command is some(command) { arguments.push(copy table.commands[command].bytes) }
-  for setting in line.settings { arguments.push(write_setting(table, setting)) }
+  for at, setting in line.settings {
+    invariant arguments.size == plain.settings_start(line) + at
+    invariant if line.command is some(command) { arguments[0] == table.commands[command].bytes }
+    invariant every i in 0..at {
+      plain.spells_setting(table, line.settings[i], arguments[plain.settings_start(line) + i])
+    }
+
+    arguments.push(write_setting(table, setting))
+  }
+
   if needs_separator(table, line) { arguments.push(copy "--".bytes) }
   arguments.extend(line.operands)
   arguments
@@ -19,11 +31,15 @@ pub fn write_line(table: Table, line: Line) -> List<List<u8>> {
 
 // Whether an operand would be read as an option or a subcommand, without `--` before it.
 fn needs_separator(table: Table, line: Line) -> Bool {
+  claim result == plain.has_separator(table, line)
+
   expects_command = line.command is none and not table.commands.is_empty()
   line.operands.any(operand => expects_command or looks_like_option(operand))
 }
 
 fn write_setting(table: Table, setting: Setting) -> List<u8> {
+  claim plain.spells_setting(table, setting, result)
+
   option = table.options[setting.option]
   match setting.change {
     :set(:flag(true)) | :increment => concat(["--", option.name])
