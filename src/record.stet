@@ -2,7 +2,8 @@
 
 import ./line { Line, Setting }
 import ./lookup
-import ./option { Option, Value, check_operand }
+import ./option { Option, Value, can_be_passed, check_operand }
+import ./plain
 import ./problem { Problem }
 import ./table { Table }
 
@@ -15,11 +16,68 @@ pub data Record {
   operands: List<List<u8>>,
 }
 
+// Whether a record makes sense for a table.
+pub spec fn is_valid(table: Table, record: Record) -> Bool {
+  (if record.command is some(command) { command < table.commands.size })
+    and record.values.size == table.options.size
+    and every index, value in record.values {
+      is_valid_value(table.options[index], record.command, value)
+    }
+    and every operand in record.operands { can_be_passed(operand) }
+    and has_no_conflict(table, record.values)
+}
+
+pub spec fn is_valid_value(option: Option, command: Size?, value: Value) -> Bool {
+  option.allows(value) and (value == option.default_value or option.belongs_to(command))
+}
+
+pub spec fn has_no_conflict(table: Table, values: [Value]) -> Bool {
+  values.size == table.options.size and every conflict in table.conflicts {
+    values[conflict.first] == table.options[conflict.first].default_value
+      or values[conflict.second] == table.options[conflict.second].default_value
+  }
+}
+
+// Whether a Line says what's in a record, in the way that `line_of` would.
+pub spec fn stands_for(table: Table, line: Line, record: Record) -> Bool {
+  line.command == record.command
+    and line.operands == record.operands
+    and record.values.size == table.options.size
+    and every index, option in table.options {
+      stand_for_value(settings_of(line.settings, index), option, record.values[index])
+    }
+}
+
+pub spec fn settings_of(settings: [Setting], index: Int) -> [Setting] {
+  settings.filter(setting => setting.option == index)
+}
+
+pub spec fn stand_for_value(settings: [Setting], option: Option, value: Value) -> Bool {
+  if value == option.default_value { return settings.is_empty() }
+  if value is :list(items) and not items.is_empty() {
+    return settings.size == items.size
+      and every i, setting in settings { setting.change is :append(item) and item == items[i] }
+  }
+
+  settings.size == 1 and settings[0].change is :set(given) and given == value
+}
+
 // ## From a Line
 
 pub fn record_of(table: Table, take line: Line) -> Record fails Problem {
+  claim every record: Record {
+    if is_valid(table, record) and stands_for(table, old line, record) {
+      succeeds and result == record
+    }
+  }
+
   var values = List<Value>()
   for index, option in table.options {
+    invariant values.size == index
+    invariant every record: Record {
+      if stands_for(table, line, record) { values == record.values[..index] }
+    }
+
     value = value_after(option, line.settings.filter(setting => setting.option == index)) else {
       message = "--{option.name} is given too many times, since it needs {option.wanted()}"
       fail Problem { reason: :bad_value, message, option: index }
@@ -34,8 +92,23 @@ pub fn record_of(table: Table, take line: Line) -> Record fails Problem {
 
 // Returns what an option holds after its own settings, or none if a count goes over its limit.
 fn value_after(option: Option, settings: [Setting]) -> Value? {
+  claim every wanted: Value {
+    if stand_for_value(settings, option, wanted) { result == wanted }
+  }
+
   var value = option.default_value
   for at, setting in settings {
+    invariant if at == 0 { value == option.default_value }
+    invariant every wanted: Value {
+      if at > 0 and stand_for_value(settings, option, wanted) {
+        if wanted is :list(items) and not items.is_empty() {
+          value is :list(so_far) and so_far == items[..at]
+        } else {
+          value == wanted
+        }
+      }
+    }
+
     match setting.change {
       :set(given) => value = given
       :increment => {
@@ -59,10 +132,23 @@ fn value_after(option: Option, settings: [Setting]) -> Value? {
 
 // Fails if no argument list would parse to this record.
 pub fn line_of(table: Table, record: Record) -> Line fails Problem {
+  claim succeeds == is_valid(table, record)
+  claim if succeeds {
+    plain.is_writable(table, result) and stands_for(table, result, record)
+  }
+
   check_record(table, record)
 
   var settings = List<Setting>()
   for index, option in table.options {
+    invariant every setting in settings {
+      setting.option < index and plain.is_writable_setting(table, record.command, setting)
+    }
+
+    invariant every i in 0..index {
+      stand_for_value(settings_of(settings, i), table.options[i], record.values[i])
+    }
+
     settings.append(settings_for(index, option, record.values[index]))
   }
 
@@ -70,6 +156,12 @@ pub fn line_of(table: Table, record: Record) -> Line fails Problem {
 }
 
 fn settings_for(index: Size, option: Option, value: Value) -> List<Setting> {
+  claim stand_for_value(result, option, value)
+  claim every setting in result { setting.option == index }
+  claim if option.allows(value) {
+    every setting in result { plain.is_writable_change(option, setting.change) }
+  }
+
   if value == option.default_value { return [] }
   if value is :list(items) and not items.is_empty() {
     return items.map(item => Setting { option: index, change: :append(item) })
@@ -81,6 +173,8 @@ fn settings_for(index: Size, option: Option, value: Value) -> List<Setting> {
 // ## Checks
 
 pub fn check_record(table: Table, record: Record) fails Problem {
+  claim succeeds == is_valid(table, record)
+
   check_shape(table, record.command, record.values.size)
   for index, value in record.values { check_value(table, record.command, index, value) }
   for operand in record.operands { check_operand(operand) }
@@ -111,6 +205,9 @@ fn check_value(table: Table, command: Size?, index: Size, value: Value) fails Pr
 }
 
 fn check_conflicts(table: Table, values: [Value]) fails Problem {
+  proved require values.size == table.options.size
+  claim succeeds == has_no_conflict(table, values)
+
   for conflict in table.conflicts {
     first = table.options[conflict.first]
     second = table.options[conflict.second]
