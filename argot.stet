@@ -3,17 +3,21 @@
 import ./src/edits
 import ./src/problem { Problem }
 import ./src/reader
-import ./src/record { Record, line_of, record_of }
+import ./src/record { Record, is_valid, line_of, record_of }
 import ./src/table { Table }
 import ./src/writer
 
 // Parses a program's arguments, which don't include its own name.
 export fn parse(table: Table, arguments: [[u8]]) -> Record fails Problem {
+  claim if succeeds { is_valid(table, result) }
+
   record_of(table, reader.read_line(table, arguments))
 }
 
 // Writes arguments that parse back to this record, and leaves out each option that has its default.
 // They don't include the program's name.
 export fn write(table: Table, record: Record) -> List<List<u8>> fails Problem {
+  claim succeeds == is_valid(table, record)
+
   writer.write_line(table, line_of(table, record))
 }

@@ -1,6 +1,6 @@
 // Reads an argument list into a Line.
 
-import ./line { Change, Line, Setting }
+import ./line { Change, Line, Setting, is_option_of, is_sound, suits }
 import ./lookup
 import ./option { Option, Value, can_be_passed, check_operand }
 import ./plain
@@ -16,7 +16,13 @@ type Reader {
   options_ended: Bool = false,
 }
 
+spec fn Reader.is_sound_for(self, table: Table) -> Bool {
+  is_sound(table, @line)
+    and (if @waiting is some(index) { is_option_of(table, @line.command, index) })
+}
+
 pub fn read_line(table: Table, arguments: [[u8]]) -> Line fails Problem {
+  claim if succeeds { is_sound(table, result) }
   claim every line: Line {
     if plain.is_writable(table, line) and plain.spells(table, line, arguments) {
       succeeds and result == line
@@ -25,6 +31,7 @@ pub fn read_line(table: Table, arguments: [[u8]]) -> Line fails Problem {
 
   var reader = Reader {}
   for at, argument in arguments {
+    invariant reader.is_sound_for(table)
     invariant every line: Line {
       if plain.is_writable(table, line) and plain.spells(table, line, arguments) {
         has_read(reader, table, line, at)
@@ -64,9 +71,14 @@ spec fn has_added(before: Reader, after: Reader, setting: Setting) -> Bool {
 }
 
 fn Reader.read(edit self, table: Table, argument: [u8]) fails Problem {
+  proved require @is_sound_for(table)
+
   spec before = old self
   spec is_open = before.waiting is none and not before.options_ended
 
+  claim if succeeds { @is_sound_for(table) }
+
+  // Each kind of argument in a plain spelling has the effect that was meant.
   claim every command, name in table.commands {
     if is_open and before.line.command is none and argument == name.bytes {
       succeeds and self == Reader { ..before, line: Line { ..before.line, command } }
@@ -126,6 +138,8 @@ fn Reader.read_operand(edit self, operand: [u8]) fails Problem {
 
 // Reads `name`, `no-name` or `name=value`.
 fn Reader.read_long(edit self, table: Table, body: [u8]) fails Problem {
+  proved require @is_sound_for(table)
+  claim if succeeds { @is_sound_for(table) }
   claim every setting: Setting {
     if plain.is_writable_setting(table, old @line.command, setting)
         and body == plain.body_of(table.options[setting.option], setting.change) {
@@ -153,7 +167,12 @@ fn Reader.read_long(edit self, table: Table, body: [u8]) fails Problem {
 
 // Reads a bundle such as `-vqj4`. The first letter that needs a value takes the rest as that.
 fn Reader.read_letters(edit self, table: Table, bundle: [u8]) fails Problem {
+  proved require @is_sound_for(table)
+  claim if succeeds { @is_sound_for(table) }
+
   for at in 1..bundle.size {
+    invariant @is_sound_for(table)
+
     index = lookup.find_letter(table, @line.command, bundle, at)
     if bare_change(table.options[index]) is none and at + 1 < bundle.size {
       @line.settings.push(with_value(table, index, bundle[at + 1..]))
@@ -194,6 +213,7 @@ fn with_value(table: Table, index: Size, text: [u8]) -> Setting fails Problem {
 
 // Returns none if the option doesn't allow the value that `text` spells.
 fn change_for(option: Option, text: [u8]) -> Change? {
+  claim if result is some(change) { suits(option, change) }
   claim every change: Change {
     if (if option.kind is :choice(words) { are_words(words) })
         and plain.is_writable_change(option, change)

@@ -1,6 +1,6 @@
 // The typed result of parsing, and how it follows from a Line and gives one back.
 
-import ./line { Line, Setting }
+import ./line { Line, Setting, is_sound, suits }
 import ./lookup
 import ./option { Option, Value, can_be_passed, check_operand }
 import ./plain
@@ -65,6 +65,8 @@ pub spec fn stand_for_value(settings: [Setting], option: Option, value: Value) -
 // ## From a Line
 
 pub fn record_of(table: Table, take line: Line) -> Record fails Problem {
+  proved require is_sound(table, line)
+  claim if succeeds { is_valid(table, result) }
   claim every record: Record {
     if is_valid(table, record) and stands_for(table, old line, record) {
       succeeds and result == record
@@ -74,6 +76,7 @@ pub fn record_of(table: Table, take line: Line) -> Record fails Problem {
   var values = List<Value>()
   for index, option in table.options {
     invariant values.size == index
+    invariant every i, value in values { is_valid_value(table.options[i], line.command, value) }
     invariant every record: Record {
       if stands_for(table, line, record) { values == record.values[..index] }
     }
@@ -92,12 +95,17 @@ pub fn record_of(table: Table, take line: Line) -> Record fails Problem {
 
 // Returns what an option holds after its own settings, or none if a count goes over its limit.
 fn value_after(option: Option, settings: [Setting]) -> Value? {
+  proved require option.allows(option.default_value)
+  proved require every setting in settings { suits(option, setting.change) }
+  claim if result is some(value) { option.allows(value) }
+  claim if settings.is_empty() { result == option.default_value }
   claim every wanted: Value {
     if stand_for_value(settings, option, wanted) { result == wanted }
   }
 
   var value = option.default_value
   for at, setting in settings {
+    invariant option.allows(value)
     invariant if at == 0 { value == option.default_value }
     invariant every wanted: Value {
       if at > 0 and stand_for_value(settings, option, wanted) {
