@@ -1,5 +1,8 @@
 // Parses argument lists into typed records, and writes records back as short argument lists.
 
+// A panic would abort the C program.
+must not panic
+
 import ./src/edits
 import ./src/problem { Problem }
 import ./src/reader

@@ -7,10 +7,6 @@ import ./src/table { Table }
 // **Round trip.** For every table and every record, what's written parses back to that record.
 pub proof fn reads_back(table: Table, record: Record, arguments: [[u8]]) {
   claim if write(table, record) returns written and arguments == written {
-    if parse(table, arguments) returns parsed { parsed == record }
-  }
-
-  claim if write(table, record) returns written and arguments == written {
-    not (parse(table, arguments) fails _)
+    parse(table, arguments) == record
   }
 }

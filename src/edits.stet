@@ -31,6 +31,9 @@ export fn edited(table: Table, record: Record, edits: [Edit]) -> Record fails Pr
 }
 
 fn apply(table: Table, edit record: Record, change: Edit) fails Problem {
+  proved require record.values.size == table.options.size
+  claim record.values.size == table.options.size
+
   match change {
     :set(new) => {
       check_index(table, new.option)
@@ -53,6 +56,8 @@ fn apply(table: Table, edit record: Record, change: Edit) fails Problem {
     :set_command(command) => {
       record.command = command
       for index, option in table.options {
+        invariant record.values.size == table.options.size
+
         if not option.belongs_to(command) { record.values[index] = option.default_value }
       }
     }

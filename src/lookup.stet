@@ -42,6 +42,7 @@ pub spec fn fits_only(table: Table, command: Size?, spelling: Spelling, typed: [
 
 // The spelling in full, without its two dashes.
 fn Spelling.word(self, table: Table) -> Text {
+  proved require @option < table.options.size
   claim result.bytes == word_of(table.options[@option], @is_negated)
 
   name = table.options[@option].name
@@ -127,12 +128,7 @@ fn expand(table: Table, command: Size?, typed: [u8]) -> Spelling fails Problem {
     is_usable(table, command, result) and fits_only(table, command, result, typed)
   }
 
-  fitting =
-    spellings(table, command).filter(spelling => spelling.word(table).bytes.starts_with(typed))
-  prove every other: Spelling {
-    fitting.has(other) == (is_rival(table, command, other) and fits(table, other, typed))
-  }
-
+  fitting = spellings(table, command, typed)
   if typed.is_empty() or fitting.is_empty() { fail unknown_option(table, command, typed) }
   if fitting.size > 1 { fail ambiguous_option(table, typed, fitting) }
 
@@ -141,20 +137,32 @@ fn expand(table: Table, command: Size?, typed: [u8]) -> Spelling fails Problem {
   fitting[0]
 }
 
-// The spellings that a user might have in mind. Until there's a subcommand that's all of them, or
-// `--t run` could be taken for a global `--trace` when run's `--timeout` was meant.
-fn spellings(table: Table, command: Size?) -> List<Spelling> {
-  claim every spelling: Spelling { result.has(spelling) == is_rival(table, command, spelling) }
+// The spellings that begin with `start`, of those that a user might have in mind. Until there's a
+// subcommand that's all of them, or `--t run` could be taken for a global `--trace` when run's
+// `--timeout` was meant.
+fn spellings(table: Table, command: Size?, start: [u8]) -> List<Spelling> {
+  claim every spelling: Spelling {
+    result.has(spelling) == (is_rival(table, command, spelling) and fits(table, spelling, start))
+  }
 
   var found = List<Spelling>()
   for index, option in table.options {
+    invariant found.size <= 2 * index
     invariant every spelling: Spelling {
-      found.has(spelling) == (spelling.option < index and is_rival(table, command, spelling))
+      found.has(spelling)
+        == (spelling.option < index
+          and is_rival(table, command, spelling)
+          and fits(table, spelling, start))
     }
 
-    if command is none or option.belongs_to(command) {
-      found.push(Spelling { option: index, is_negated: false })
-      if option.negation() is not none { found.push(Spelling { option: index, is_negated: true }) }
+    if command is not none and not option.belongs_to(command) { continue }
+
+    positive = Spelling { option: index, is_negated: false }
+    if positive.word(table).bytes.starts_with(start) { found.push(positive) }
+
+    negative = Spelling { option: index, is_negated: true }
+    if option.negation() is not none and negative.word(table).bytes.starts_with(start) {
+      found.push(negative)
     }
   }
 
@@ -194,7 +202,7 @@ fn unknown_letter(table: Table, command: Size?, bundle: [u8], at: Size) -> Probl
 }
 
 fn with_likely_option(take problem: Problem, table: Table, command: Size?, typed: [u8]) -> Problem {
-  words = spellings(table, command).map(spelling => spelling.word(table))
+  words = spellings(table, command, "").map(spelling => spelling.word(table))
   suggest.with_likely_word(problem, typed, words, dashes: "--")
 }
 
@@ -204,12 +212,16 @@ fn unknown_command(table: Table, typed: [u8]) -> Problem {
 }
 
 fn ambiguous_option(table: Table, typed: [u8], fitting: [Spelling]) -> Problem {
+  proved require every spelling in fitting { spelling.option < table.options.size }
+
   words = fitting.map(spelling => "--{spelling.word(table)}")
   message = "{quoted(concat(["--", typed]))} could be {words.join(" or ")}"
   Problem { reason: :ambiguous_option, message }
 }
 
 pub fn misplaced_option(table: Table, index: Size) -> Problem {
+  proved require index < table.options.size
+
   option = table.options[index]
   commands = option.commands.map(command => quoted(table.commands[command]))
   message = "--{option.name} has to follow the subcommand {commands.join(" or ")}"

@@ -185,6 +185,8 @@ fn Reader.read_letters(edit self, table: Table, bundle: [u8]) fails Problem {
 
 // Reads an option that has no value attached.
 fn Reader.read_bare(edit self, table: Table, index: Size) {
+  proved require index < table.options.size
+
   if bare_change(table.options[index]) is some(change) {
     @line.settings.push(Setting { option: index, change })
   } else {
@@ -202,6 +204,8 @@ fn bare_change(option: Option) -> Change? {
 }
 
 fn with_value(table: Table, index: Size, text: [u8]) -> Setting fails Problem {
+  proved require index < table.options.size
+
   option = table.options[index]
   if option.kind is :flag {
     fail refusal(table, index, :unexpected_value, "takes no value")
@@ -235,6 +239,8 @@ fn change_for(option: Option, text: [u8]) -> Change? {
 }
 
 fn bad_value(table: Table, index: Size, text: [u8]) -> Problem {
+  proved require index < table.options.size
+
   option = table.options[index]
   problem = refusal(table, index, :bad_value, "needs {option.wanted()}, not {quoted(text)}")
   :choice(words) = option.kind else return problem
@@ -242,5 +248,7 @@ fn bad_value(table: Table, index: Size, text: [u8]) -> Problem {
 }
 
 fn refusal(table: Table, index: Size, reason: Reason, complaint: Str) -> Problem {
+  proved require index < table.options.size
+
   Problem { reason, message: "--{table.options[index].name} {complaint}", option: index }
 }

@@ -201,6 +201,8 @@ fn check_shape(table: Table, command: Size?, value_count: Size) fails Problem {
 }
 
 fn check_value(table: Table, command: Size?, index: Size, value: Value) fails Problem {
+  proved require index < table.options.size
+
   option = table.options[index]
   if not option.allows(value) {
     message = "--{option.name} needs {option.wanted()}"

@@ -10,6 +10,7 @@ import ./reader { looks_like_option }
 import ./table { Table }
 
 pub fn write_line(table: Table, line: Line) -> List<List<u8>> {
+  proved require plain.is_writable(table, line)
   claim plain.spells(table, line, result)
 
   var arguments = List<List<u8>>()
@@ -38,6 +39,8 @@ fn needs_separator(table: Table, line: Line) -> Bool {
 }
 
 fn write_setting(table: Table, setting: Setting) -> List<u8> {
+  proved require setting.option < table.options.size
+  proved require plain.is_writable_change(table.options[setting.option], setting.change)
   claim plain.spells_setting(table, setting, result)
 
   option = table.options[setting.option]
