@@ -7,12 +7,18 @@ import ./src/edits
 import ./src/problem { Problem }
 import ./src/reader
 import ./src/record { Record, is_valid, line_of, record_of }
+import ./src/suggest
 import ./src/table { Table }
 import ./src/writer
 
 // Parses a program's arguments, which don't include its own name.
 export fn parse(table: Table, arguments: [[u8]]) -> Record fails Problem {
   claim if succeeds { is_valid(table, result) }
+
+  // **Suggestions.** A parse that so much as looks for one ends in a refusal.
+  claim if succeeds {
+    suggest.with_likely_word never called and suggest.with_suggestion never called
+  }
 
   record_of(table, reader.read_line(table, arguments))
 }

@@ -1,12 +1,59 @@
-// The rules in NOTES.md that take more than one call to state.
+// The rules in NOTES.md, as laws about the calls that C makes. The one about abbreviations is on
+// `lookup.find_spelling`, and the one about suggestions is on `parse`.
 
 import ./argot { parse, write }
-import ./src/record { Record }
+import ./src/option { Option, Value }
+import ./src/plain
+import ./src/record { Record, line_of }
 import ./src/table { Table }
 
 // **Round trip.** For every table and every record, what's written parses back to that record.
 pub proof fn reads_back(table: Table, record: Record, arguments: [[u8]]) {
   claim if write(table, record) returns written and arguments == written {
     parse(table, arguments) == record
+  }
+}
+
+// **Defaults.** What's written is the subcommand, the operands with any `--` that they need, and
+// settings. None of those settings is for an option that has its default.
+pub proof fn leaves_out_defaults(table: Table, record: Record) {
+  claim if write(table, record) returns written {
+    line_of(table, record) returns line
+      and plain.spells(table, line, written)
+      and every setting in line.settings {
+        record.values[setting.option] != table.options[setting.option].default_value
+      }
+  }
+}
+
+// **Nothing is cut short.** C would end an argument at a zero byte.
+pub proof fn writes_no_zero_byte(table: Table, record: Record) {
+  claim if write(table, record) returns written {
+    every argument in written { not argument.has(0) }
+  }
+}
+
+// **Parsed records.** A program can always relaunch itself with what it was given.
+pub proof fn can_write_what_was_parsed(table: Table, arguments: [[u8]]) {
+  claim if parse(table, arguments) returns record { write(table, record) succeeds }
+}
+
+// C reads each value's union by the kind that it declared, and indexes its own arrays with it.
+pub proof fn parsed_values_are_safe_to_use(table: Table, arguments: [[u8]]) {
+  claim if parse(table, arguments) returns record {
+    record.values.size == table.options.size
+      and every index, option in table.options { is_as_declared(option, record.values[index]) }
+  }
+}
+
+spec fn is_as_declared(option: Option, value: Value) -> Bool {
+  stays_unset = value is :unset and option.default_value is :unset
+  match option.kind {
+    :flag => value is :flag(_)
+    :count(limit) => value is :number(count) and 0 <= count <= limit
+    :number(bounds) => stays_unset or (value is :number(n) and bounds.min <= n <= bounds.max)
+    :text => stays_unset or value is :text(_)
+    :choice(words) => stays_unset or (value is :choice(index) and index < words.size)
+    :list => value is :list(_)
   }
 }

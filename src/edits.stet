@@ -3,7 +3,7 @@
 
 import ./option { Value }
 import ./problem { Problem }
-import ./record { Record, check_record }
+import ./record { Record, check_record, is_valid }
 import ./table { Table }
 
 pub data NewValue { option: Size, value: Value }
@@ -22,6 +22,8 @@ pub type Edit =
 // Returns a copy of a record with these edits made in order. It fails unless the records before and
 // after are both ones that could be written. The edits may point into the original.
 export fn edited(table: Table, record: Record, edits: [Edit]) -> Record fails Problem {
+  claim if succeeds { is_valid(table, result) }
+
   check_record(table, record)
 
   var changed = copy record
