@@ -20,6 +20,9 @@ checked() {
 compile test_argot
 checked dist/test_argot
 
+compile test_large
+dist/test_large
+
 # Runs the batch runner, and compares its exit code, its messages and its workers' sorted output
 # with standard input.
 expect_batch() {

@@ -2,14 +2,7 @@
 #include <stdio.h>
 
 #include "argot_main.h"
-
-#define EXPECT(condition) \
-  do { \
-    if (!(condition)) { \
-      fprintf(stderr, "%s:%d: FAILED: %s\n", __FILE__, __LINE__, #condition); \
-      exit(1); \
-    } \
-  } while (0)
+#include "expect.h"
 
 // Whether a text, or a list of bytes, is the same as a C string.
 #define EQUALS(sized, string) \
@@ -43,16 +36,6 @@ static argot_RecordOrProblem parse(const argot_Table *table, char *const argv[])
   int argc = 0;
   while (argv[argc]) argc++;
   return argot_parse_argv(table, argc, argv);
-}
-
-static argot_Record accepted(argot_RecordOrProblem parsed) {
-  EXPECT(parsed.kind == argot_RecordOrProblem_ok);
-  return parsed.ok;
-}
-
-static argot_Problem refused(argot_RecordOrProblem parsed) {
-  EXPECT(parsed.kind == argot_RecordOrProblem_failed);
-  return parsed.failed;
 }
 
 static void test_defaults(const argot_Table *table) {

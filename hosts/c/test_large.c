@@ -1,0 +1,88 @@
+// Runs each call on more than a real command line can hold (Linux usually allows 2 MB in all, and
+// 128 KB in one argument), with a table of a thousand options. It prints how long each call took.
+#include <stdio.h>
+#include <time.h>
+
+#include "argot_main.h"
+#include "expect.h"
+
+enum { OPTION_COUNT = 1000, ARGUMENT_COUNT = 200000, WORD_SIZE = 32, LONG_SIZE = 2000000 };
+
+static char names[OPTION_COUNT][WORD_SIZE];
+static argot_Option options[OPTION_COUNT];
+static char words[ARGUMENT_COUNT][WORD_SIZE];
+static char *argv[ARGUMENT_COUNT + 2] = {"test"};
+static char long_word[LONG_SIZE + 1];
+
+static void lap(const char *what) {
+  static clock_t last;
+  printf("%6.3f s  %s\n", (double)(clock() - last) / CLOCKS_PER_SEC, what);
+  last = clock();
+}
+
+// Option 0 is a count, -v, and the rest are lists with names such as --o017-items.
+static argot_Table make_table(void) {
+  options[0] = (argot_Option){.name = ARGOT_NAME("verbose"), .letter = ARGOT_LETTER('v'),
+                              .kind = ARGOT_KIND_COUNT(INT64_MAX), .default_value = ARGOT_NUMBER(0)};
+  for (int i = 1; i < OPTION_COUNT; i++) {
+    size_t size = (size_t)sprintf(names[i], "o%03d-items", i);
+    options[i] = (argot_Option){.name = {names[i], size, 0}, .kind = ARGOT_KIND_LIST,
+                                .default_value = ARGOT_EMPTY_LIST};
+  }
+
+  argot_TableOrProblem made =
+    argot_Table_new((argot_OptionSlice)ARGOT_ALL(options), (argot_TextSlice){0}, (argot_ConflictSlice){0});
+  EXPECT(made.kind == argot_TableOrProblem_ok);
+  return made.ok;
+}
+
+// `format` makes an argument from an option's number.
+static argot_Record parse_many(const argot_Table *table, const char *format) {
+  for (int i = 0; i < ARGUMENT_COUNT; i++) {
+    sprintf(words[i], format, 1 + i % (OPTION_COUNT - 1));
+    argv[i + 1] = words[i];
+  }
+
+  return accepted(argot_parse_argv(table, ARGUMENT_COUNT + 1, argv));
+}
+
+static void test_many_arguments(const argot_Table *table, const char *format) {
+  argot_Record record = parse_many(table, format);
+  lap(format);
+
+  argot_Record copy = accepted(argot_edited(table, &record, (argot_EditSlice){0}));
+  argot_U8ListListOrProblem written = argot_write(table, &copy);
+  EXPECT(written.kind == argot_U8ListListOrProblem_ok && written.ok.size == ARGUMENT_COUNT);
+  lap("  copied and written");
+
+  argot_drop_U8ListList(&written.ok);
+  argot_drop_Record(&copy);
+  argot_drop_Record(&record);
+}
+
+static void test_long_argument(const argot_Table *table) {
+  char *one[] = {"test", long_word, NULL};
+  memset(long_word, 'v', LONG_SIZE);
+  long_word[0] = '-';
+  argot_Record record = accepted(argot_parse_argv(table, 2, one));
+  EXPECT(record.values.data[0].number == LONG_SIZE - 1);
+  argot_drop_Record(&record);
+  lap("a long bundle");
+
+  long_word[1] = '-';
+  argot_Problem problem = refused(argot_parse_argv(table, 2, one));
+  EXPECT(problem.reason == argot_Reason_unknown_option && !problem.suggestion.is_some);
+  argot_drop_Problem(&problem);
+  lap("a long unknown option");
+}
+
+int main(void) {
+  argot_Table table = make_table();
+  lap("the table");
+
+  test_many_arguments(&table, "file%d");
+  test_many_arguments(&table, "--o%03d-items=x");
+  test_many_arguments(&table, "--o%03d=x");
+  test_long_argument(&table);
+  argot_drop_Table(&table);
+}
