@@ -157,16 +157,24 @@ fn spellings(table: Table, command: Size?, start: [u8]) -> List<Spelling> {
 
     if command is not none and not option.belongs_to(command) { continue }
 
-    positive = Spelling { option: index, is_negated: false }
-    if positive.word(table).bytes.starts_with(start) { found.push(positive) }
+    if option.name.bytes.starts_with(start) {
+      found.push(Spelling { option: index, is_negated: false })
+    }
 
-    negative = Spelling { option: index, is_negated: true }
-    if option.negation() is not none and negative.word(table).bytes.starts_with(start) {
-      found.push(negative)
+    if negation_starts_with(option, start) and option.negation() is not none {
+      found.push(Spelling { option: index, is_negated: true })
     }
   }
 
   found
+}
+
+// This doesn't build the negation's word, since it runs for every option on every abbreviation.
+fn negation_starts_with(option: Option, start: [u8]) -> Bool {
+  claim result == word_of(option, true).starts_with(start)
+
+  rest = start.strip_prefix("no-") else return "no-".bytes.starts_with(start)
+  option.name.bytes.starts_with(rest)
 }
 
 // ## Refusals

@@ -73,6 +73,7 @@ pub fn record_of(table: Table, take line: Line) -> Record fails Problem {
     }
   }
 
+  groups = group_by_option(line.settings, table.options.size)
   var values = List<Value>()
   for index, option in table.options {
     invariant values.size == index
@@ -81,7 +82,7 @@ pub fn record_of(table: Table, take line: Line) -> Record fails Problem {
       if stands_for(table, line, record) { values == record.values[..index] }
     }
 
-    value = value_after(option, line.settings.filter(setting => setting.option == index)) else {
+    value = value_after(option, groups[index]) else {
       message = "--{option.name} is given too many times, since it needs {option.wanted()}"
       fail Problem { reason: :bad_value, message, option: index }
     }
@@ -91,6 +92,22 @@ pub fn record_of(table: Table, take line: Line) -> Record fails Problem {
 
   check_conflicts(table, values)
   Record { command: line.command, values, operands: line.operands }
+}
+
+fn group_by_option(settings: [Setting], option_count: Size) -> List<List<Setting>> {
+  proved require every setting in settings { setting.option < option_count }
+  claim result.size == option_count
+  claim every index, group in result { group == settings_of(settings, index) }
+
+  var groups = List.filled(option_count, List<Setting>())
+  for at, setting in settings {
+    invariant groups.size == option_count
+    invariant every index, group in groups { group == settings_of(settings[..at], index) }
+
+    groups[setting.option].push(setting)
+  }
+
+  groups
 }
 
 // Returns what an option holds after its own settings, or none if a count goes over its limit.

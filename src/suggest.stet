@@ -27,5 +27,7 @@ fn likely_word(typed: [u8], words: [Text]) -> Size? {
     return words.find_where(word => word.bytes.starts_with(typed))
   }
 
+  // A text that's many times as long as any word is no slip, and would be slow to compare.
+  if words.all(word => typed.size > 4 * word.size) { return none }
   spelling.likely_meant(typed.utf8_lossy(), words.map(word => word[..]))
 }
