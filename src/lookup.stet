@@ -222,7 +222,12 @@ fn unknown_command(table: Table, typed: [u8]) -> Problem {
 fn ambiguous_option(table: Table, typed: [u8], fitting: [Spelling]) -> Problem {
   proved require every spelling in fitting { spelling.option < table.options.size }
 
-  words = fitting.map(spelling => "--{spelling.word(table)}")
+  // Several subcommands may each have an option of one name. What's missing then is the subcommand.
+  words = Set.of(fitting.map(spelling => "--{spelling.word(table)}")).keys()
+  if words.size == 1 and fitting.first() is some(spelling) {
+    return misplaced_option(table, spelling.option)
+  }
+
   message = "{quoted(concat(["--", typed]))} could be {words.join(" or ")}"
   Problem { reason: :ambiguous_option, message }
 }

@@ -67,6 +67,10 @@ test "an abbreviation competes with the whole table until there's a subcommand" 
   expect parse(["run", "--tr"]) == parse(["run", "--trace"])
 }
 
+test "options of one name aren't offered as a choice" {
+  expect parse(["--fo", "run"]) fails Problem { reason: :misplaced_option, .. }
+}
+
 test "another subcommand's full name isn't an abbreviation" {
   expect parse(["run", "--time", "1"]) fails Problem { reason: :misplaced_option, .. }
 }
