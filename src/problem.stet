@@ -32,10 +32,6 @@ pub data Problem {
   argument: Size? = none,
 }
 
-Problem is Shown {
-  fn text(self) -> Text { @message }
-}
-
 // Quotes outside bytes for a message. Those that aren't UTF-8, or that a terminal would act on, are
 // written as \xNN.
 pub fn quoted(bytes: [u8]) -> Text {

@@ -1,7 +1,6 @@
 // Suggested spellings. This module only ever adds one to a Problem, and gives nothing back that a
 // parser could act on.
 
-import spelling
 import ./problem { Problem, quoted }
 
 // Suggests the word that was likely meant, if there is one. `dashes` goes before it.
@@ -27,7 +26,71 @@ fn likely_word(typed: [u8], words: [Text]) -> Size? {
     return words.find_where(word => word.bytes.starts_with(typed))
   }
 
-  // A text that's many times as long as any word is no slip, and would be slow to compare.
-  if words.all(word => typed.size > 4 * word.size) { return none }
-  spelling.likely_meant(typed.utf8_lossy(), words.map(word => word[..]))
+  index = try words.find_min_by(word => near_slips(typed, word) else max_slips + 1)
+  if near_slips(typed, words[index]) is none { none } else { index }
+}
+
+// With more slips than this, a suggestion is more likely to mislead than to help.
+const max_slips = 2
+
+// Returns the slips between the two, or none if there are too many for a word of that size.
+fn near_slips(typed: [u8], word: [u8]) -> Int? {
+  allowed = min(word.size / 3, max_slips)
+
+  // This also saves comparing a huge argument with every word.
+  if (typed.size - word.size).abs() > allowed { return none }
+  count = slips(typed, word)
+  if count <= allowed { count } else { none }
+}
+
+// Counts the bytes to add, remove or change, and the neighbors to swap, to turn `a` into `b`.
+fn slips(a: [u8], b: [u8]) -> Int {
+  // After pass i, `row[j]` is the count for `a[..i + 1]` and `b[..j]`.
+  var row = List.filled_by(b.size + 1, j => j), older = copy row
+  for i in 0..a.size {
+    invariant row.size == b.size + 1 and older.size == b.size + 1
+    invariant every count in row { 0 <= count <= i + b.size }
+    invariant every count in older { 0 <= count <= i + b.size }
+
+    var next = List.filled(b.size + 1, i + 1)
+    for j in 0..b.size {
+      invariant next.size == b.size + 1
+      invariant every count in next { 0 <= count <= i + 1 + b.size }
+
+      changed = row[j] + if is_alike(a[i], b[j]) { 0 } else { 1 }
+      next[j + 1] = min(changed, min(row[j + 1], next[j]) + 1)
+      if i > 0 and j > 0 and is_alike(a[i], b[j - 1]) and is_alike(a[i - 1], b[j]) {
+        next[j + 1] = min(next[j + 1], older[j - 1] + 1)
+      }
+    }
+
+    older = replace(edit row, next)
+  }
+
+  row[b.size]
+}
+
+// The wrong case isn't counted as a slip, and nor is an underscore for a dash.
+fn is_alike(a: u8, b: u8) -> Bool {
+  a.lower_ascii() == b.lower_ascii() or (a == '_' and b == '-')
+}
+
+test slips {
+  "", ""               => 0
+  "abc", ""            => 3
+  "", "abc"            => 3
+  "DRY_RUN", "dry-run" => 0
+  "jbos", "jobs"       => 1
+  "colour", "color"    => 1
+  "ojsb", "jobs"       => 2
+  "kitten", "sitting"  => 3
+}
+
+test likely_word {
+  "verson", ["verbose", "version"]  => 1
+  "vrebsoe", ["verbose", "version"] => 0
+  "ver", ["verbose", "version"]     => none
+  "jxbx", ["jobs"]                  => none
+  "x", ["a", ""]                    => none
+  "x", []                           => none
 }
