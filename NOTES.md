@@ -21,3 +21,7 @@
 - Negations count as spellings, so `--no` is ambiguous between `--notify` and `--no-color`. `--no-NAME` for an option that has no negation is refused, even if it's the start of another's.
 - Before the subcommand, an abbreviation competes with every option in the table. After it, it competes with the global options and that subcommand's. The full name of another subcommand's option is refused, and never taken for an abbreviation.
 - A word after `--` is an operand, even if it's a subcommand's name.
+- A table is refused if a name is empty, begins with a dash, or has `=` or a zero byte. An option's name can't begin with `no-` either: declare `cache` with a default of on, to get `--no-cache`.
+- Two options may have the same name or letter only if they share no subcommand.
+- A suggestion is the only word that begins with what was typed, or else the nearest within two slips (one for a word under six bytes, and none under three). Case, and `_` for `-`, don't count as slips.
+- A subcommand is never required, and nor is an option or an operand. The caller checks for those.

@@ -1,2 +1,92 @@
 # Argot
-A library for C programs that parses argument lists into typed records, and writes records back as short argument lists.
+A library for C programs that parses argument lists into typed records, and writes records back as short argument lists, so that a program can relaunch itself with changes. Starting the process is left to the caller.
+
+## Build and try it
+    stet build --lib c argot.stet -o dist/c
+    cc -Iinclude -Idist/c hosts/c/batch.c dist/c/libargot.a -pthread -o dist/batch
+    dist/batch -v run -j2 --suf '' -t -x -- a -b
+
+hosts/c/batch.c is a small batch runner. That command starts two workers, and prints their arguments:
+
+    starting: work --verbose=1 --suffix= --tag=-x a
+    starting: work --verbose=1 --shard=1 --suffix= --tag=-x -- -b
+
+## Call it
+This program prints the arguments for running itself again with `--jobs` doubled, so `-j4 --color` gives `--jobs=8`. It builds as batch.c does.
+
+```c
+#include <stdio.h>
+#include "argot_main.h"
+
+enum { JOBS, COLOR };
+
+static const argot_Option options[] = {
+  [JOBS] = {.name = ARGOT_NAME("jobs"), .letter = ARGOT_LETTER('j'),
+            .kind = ARGOT_KIND_NUMBER(1, 64), .default_value = ARGOT_NUMBER(1)},
+  [COLOR] = {.name = ARGOT_NAME("color"), .kind = ARGOT_KIND_FLAG, .default_value = ARGOT_FLAG(true)},
+};
+
+static void quit(const argot_Problem *problem) {
+  fprintf(stderr, "%.*s\n", (int)problem->message.size, problem->message.data);
+  exit(2);
+}
+
+int main(int argc, char *argv[]) {
+  argot_TableOrProblem table =  // It has no subcommands and no conflicts.
+    argot_Table_new((argot_OptionSlice)ARGOT_ALL(options), (argot_TextSlice){0}, (argot_ConflictSlice){0});
+  if (table.kind == argot_TableOrProblem_failed) quit(&table.failed);
+
+  argot_RecordOrProblem parsed = argot_parse_argv(&table.ok, argc, argv);
+  if (parsed.kind == argot_RecordOrProblem_failed) quit(&parsed.failed);
+
+  argot_Edit edits[] = {ARGOT_SET(JOBS, ARGOT_NUMBER(2 * parsed.ok.values.data[JOBS].number))};
+  argot_RecordOrProblem edited = argot_edited(&table.ok, &parsed.ok, (argot_EditSlice)ARGOT_ALL(edits));
+  if (edited.kind == argot_RecordOrProblem_failed) quit(&edited.failed);
+
+  argot_U8ListListOrProblem written = argot_write(&table.ok, &edited.ok);
+  if (written.kind == argot_U8ListListOrProblem_failed) quit(&written.failed);
+
+  char **next = argot_to_argv(argv[0], &written.ok);  // This is ready for execvp.
+  for (int i = 1; next[i]; i++) puts(next[i]);
+
+  free(next);
+  argot_drop_U8ListList(&written.ok);
+  argot_drop_Record(&edited.ok);
+  argot_drop_Record(&parsed.ok);
+  argot_drop_Table(&table.ok);
+}
+```
+
+include/argot_main.h has the macros, and the generated dist/c/argot.h describes each type and call.
+- A record has the subcommand, the operands, and one value for each option in the table's order. Its strings have a size, and no zero byte at the end.
+- A problem has a reason, a message and sometimes a suggestion. It says which option and argument it's about, where there is one.
+- Drop each `ok` or `failed` once. Change a record's strings and lists with `argot_edited`. Its numbers, flags and choices may also be assigned in place.
+- A call aborts if memory runs out, or if C passes a value that its type can't hold, such as a negative index or a name that isn't UTF-8.
+
+## What it accepts
+| Kind | Given as | Repeated | `--no-NAME` |
+|-|-|-|-|
+| flag | `--quiet`, `-q` | the last wins | turns it off |
+| count | `-vvv`, `--verbose=3` | adds one, and fails past its limit | makes it 0 |
+| number, text, choice | `--jobs=4`, `--jobs 4`, `-j4`, `-j 4` | the last wins | unsets it, and exists only if the default is unset |
+| list | the same | adds an item | empties it |
+
+- Letters may be bundled, as in `-vj4`. The argument after an option that needs a value is that value, whatever it looks like.
+- A long option may be abbreviated to any start that fits exactly one. Subcommands and choices have to be given in full.
+- If the table has subcommands, the first word that isn't an option has to be one. A global option may come on either side of it, and any other has to follow a subcommand that it belongs to.
+- Operands may come between options, and everything after `--` is one. Values and operands are any bytes but zero.
+- Two options in a conflict can't both differ from their defaults.
+
+## What's proved
+For every table that `argot_Table_new` accepts:
+- A written argument list parses back to the same record, even when values are empty or begin with a dash.
+- A written list has nothing for an option that has its default, and has no zero byte that would cut an argument short.
+- A parsed record has a value of the declared type and range for every option, has no conflict, and can be written. A record is refused for writing only if a value isn't allowed, options conflict, an option is set outside its subcommands, or it doesn't match the table.
+- The lookup of a long option accepts only a full spelling, or an abbreviation that fits exactly one option. Letters and subcommands are looked up exactly.
+- A parse that looks for a suggestion ends in a refusal, so none is ever applied.
+- No call panics, apart from the aborts that are listed above.
+
+## What's only tested
+- What a list means when a person typed it: bundles, repeats, values in the next argument, and that a unique abbreviation is accepted. That's compared with a plain model, which also checks that the parser uses each lookup's answer.
+- Which tables are accepted, which options belong to a subcommand or have a negation, what each edit does, the messages, and which spelling is suggested.
+- The C header and callers. test/hosts.sh runs them, under Valgrind if it's installed, and also parses 200,000 arguments against 1,000 options, which takes about a second at worst.
