@@ -58,8 +58,6 @@ fn apply(table: Table, edit record: Record, change: Edit) fails Problem {
     :set_command(command) => {
       record.command = command
       for index, option in table.options {
-        invariant record.values.size == table.options.size
-
         if not option.belongs_to(command) { record.values[index] = option.default_value }
       }
     }

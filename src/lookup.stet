@@ -147,7 +147,6 @@ fn spellings(table: Table, command: Size?, start: [u8]) -> List<Spelling> {
 
   var found = List<Spelling>()
   for index, option in table.options {
-    invariant found.size <= 2 * index
     invariant every spelling: Spelling {
       found.has(spelling)
         == (spelling.option < index

@@ -31,7 +31,6 @@ pub fn read_line(table: Table, arguments: [[u8]]) -> Line fails Problem {
 
   var reader = Reader {}
   for at, argument in arguments {
-    invariant reader.is_sound_for(table)
     invariant every line: Line {
       if plain.is_writable(table, line) and plain.spells(table, line, arguments) {
         has_read(reader, table, line, at)
@@ -171,8 +170,6 @@ fn Reader.read_letters(edit self, table: Table, bundle: [u8]) fails Problem {
   claim if succeeds { @is_sound_for(table) }
 
   for at in 1..bundle.size {
-    invariant @is_sound_for(table)
-
     index = lookup.find_letter(table, @line.command, bundle, at)
     if bare_change(table.options[index]) is none and at + 1 < bundle.size {
       @line.settings.push(with_value(table, index, bundle[at + 1..]))

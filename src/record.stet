@@ -77,7 +77,6 @@ pub fn record_of(table: Table, take line: Line) -> Record fails Problem {
   var values = List<Value>()
   for index, option in table.options {
     invariant values.size == index
-    invariant every i, value in values { is_valid_value(table.options[i], line.command, value) }
     invariant every record: Record {
       if stands_for(table, line, record) { values == record.values[..index] }
     }
@@ -101,7 +100,6 @@ fn group_by_option(settings: [Setting], option_count: Size) -> List<List<Setting
 
   var groups = List.filled(option_count, List<Setting>())
   for at, setting in settings {
-    invariant groups.size == option_count
     invariant every index, group in groups { group == settings_of(settings[..at], index) }
 
     groups[setting.option].push(setting)
@@ -122,8 +120,8 @@ fn value_after(option: Option, settings: [Setting]) -> Value? {
 
   var value = option.default_value
   for at, setting in settings {
+    // So a count always holds a number and a list its items, and neither panic below is reached.
     invariant option.allows(value)
-    invariant if at == 0 { value == option.default_value }
     invariant every wanted: Value {
       if at > 0 and stand_for_value(settings, option, wanted) {
         if wanted is :list(items) and not items.is_empty() {

@@ -15,15 +15,7 @@ pub fn write_line(table: Table, line: Line) -> List<List<u8>> {
 
   var arguments = List<List<u8>>()
   if line.command is some(command) { arguments.push(copy table.commands[command].bytes) }
-  for at, setting in line.settings {
-    invariant arguments.size == plain.settings_start(line) + at
-    invariant if line.command is some(command) { arguments[0] == table.commands[command].bytes }
-    invariant every i in 0..at {
-      plain.spells_setting(table, line.settings[i], arguments[plain.settings_start(line) + i])
-    }
-
-    arguments.push(write_setting(table, setting))
-  }
+  for setting in line.settings { arguments.push(write_setting(table, setting)) }
 
   if needs_separator(table, line) { arguments.push(copy "--".bytes) }
   arguments.extend(line.operands)
