@@ -81,12 +81,12 @@ include/argot_main.h has the macros, and the generated dist/c/argot.h describes 
 For every table that `argot_Table_new` accepts:
 - A written argument list parses back to the same record, even when values are empty or begin with a dash.
 - A written list has nothing for an option that has its default, and has no zero byte that would cut an argument short.
-- A parsed record has a value of the declared type and range for every option, has no conflict, and can be written. A record is refused for writing only if a value isn't allowed, options conflict, an option is set outside its subcommands, or it doesn't match the table.
+- A parsed record has a value of the declared type and range for every option, has no conflict, and can be written. A record is refused for writing only if a value or an operand isn't allowed, options conflict, an option is set outside its subcommands, or it doesn't match the table.
 - The lookup of a long option accepts only a full spelling, or an abbreviation that fits exactly one option. Letters and subcommands are looked up exactly.
 - A parse that looks for a suggestion ends in a refusal, so none is ever applied.
 - No call panics, apart from the aborts that are listed above.
 
 ## What's only tested
 - What a list means when a person typed it: bundles, repeats, values in the next argument, and that a unique abbreviation is accepted. That's compared with a plain model, which also checks that the parser uses each lookup's answer.
-- Which tables are accepted, which options belong to a subcommand or have a negation, what each edit does, the messages, and which spelling is suggested.
-- The C header and callers. test/hosts.sh runs them, under Valgrind if it's installed, and also parses 200,000 arguments against 1,000 options, which takes about a second at worst.
+- Which tables are accepted, that a value within its option's range is allowed, which options belong to a subcommand or have a negation, what each edit does, the messages, and which spelling is suggested.
+- The C header and callers. test/hosts.sh runs them, under Valgrind if it's installed, and also parses 200,000 arguments against 1,000 options, which takes a second or two if every one is abbreviated.
