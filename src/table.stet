@@ -13,7 +13,7 @@ pub type Table {
 }
   claim are_commands(@commands)
   claim are_options(@options, @commands.size)
-  claim every conflict in @conflicts { conflict.is_within(@options.size) }
+  claim are_conflicts(@conflicts, @options.size)
 
 pub spec fn are_commands(commands: [Text]) -> Bool {
   every index, name in commands {
@@ -27,13 +27,21 @@ pub spec fn are_options(options: [Option], command_count: Int) -> Bool {
   }
 }
 
-// What reading and writing rely on.
+pub spec fn are_conflicts(conflicts: [Conflict], option_count: Int) -> Bool {
+  every conflict in conflicts {
+    conflict.first != conflict.second and max(conflict.first, conflict.second) < option_count
+  }
+}
+
+// What a table asks of each option by itself.
 pub spec fn is_usable(option: Option, command_count: Int) -> Bool {
   is_name(option.name)
     and not option.name.bytes.starts_with("no-")
+    and (if option.letter is some(letter) { ' ' < letter < 0x7f and letter != '-' })
+    and (if option.kind is :number(bounds) { bounds.min <= bounds.max })
     and option.allows(option.default_value)
     and every command in option.commands { command < command_count }
-    and (if option.kind is :choice(words) { are_words(words) })
+    and (if option.kind is :choice(words) { words.size > 0 and are_words(words) })
 }
 
 pub spec fn are_words(words: [Text]) -> Bool {
@@ -46,6 +54,16 @@ pub spec fn are_words(words: [Text]) -> Bool {
 // the names of the subcommands.
 export fn Table.new(options: [Option], commands: [Text] = [], conflicts: [Conflict] = []) -> Table
     fails Problem {
+  // The table has all that the caller passed, in the same order, and nothing else.
+  claim if succeeds {
+    result.options == options and result.commands == commands and result.conflicts == conflicts
+  }
+
+  claim succeeds
+    == (are_commands(commands)
+      and are_options(options, commands.size)
+      and are_conflicts(conflicts, options.size))
+
   check_commands(commands)
   check_options(options, commands.size)
   if not conflicts.all(conflict => conflict.is_within(options.size)) {
@@ -69,7 +87,7 @@ fn check_commands(commands: [Text]) fails Problem {
 }
 
 fn check_options(options: [Option], command_count: Size) fails Problem {
-  claim if succeeds { are_options(options, command_count) }
+  claim succeeds == are_options(options, command_count)
 
   for index, option in options {
     if option_flaw(option, command_count) is some(flaw) { fail bad_option(index, option, flaw) }
@@ -81,12 +99,18 @@ fn check_options(options: [Option], command_count: Size) fails Problem {
 
 // Two options may have the same name or letter only if they belong to different subcommands.
 fn clash(a: Option, b: Option) -> Bool {
+  claim result
+    == ((a.name == b.name or (a.letter is some(letter) and b.letter == letter))
+      and (a.commands.is_empty()
+        or b.commands.is_empty()
+        or any command in a.commands { b.commands.has(command) }))
+
   look_alike = a.name == b.name or (a.letter is not none and a.letter == b.letter)
   look_alike and (a.commands.is_empty() or a.commands.any(command => b.belongs_to(command)))
 }
 
 fn option_flaw(option: Option, command_count: Size) -> Str? {
-  claim if result is none { is_usable(option, command_count) }
+  claim (result is none) == is_usable(option, command_count)
 
   if not is_name(option.name) { return needs_name }
   if option.name.starts_with("no-") { return "can't begin with no-, which is for negations" }
@@ -114,7 +138,7 @@ fn is_name(name: Str) -> Bool {
 }
 
 fn are_choices(words: [Text]) -> Bool {
-  claim if result { are_words(words) }
+  claim result == (words.size > 0 and are_words(words))
 
   for index, word in words {
     if not can_be_passed(word) or words[..index].has(word) { return false }

@@ -49,6 +49,14 @@ test "a conflict is between two of the table's options" {
   expect Table(options, [], [Conflict { first, second }]) fails Problem { reason: :bad_table, .. }
 }
 
+test "a table keeps every option, subcommand and conflict, in order" {
+  options = [flag("c"), Option { ..flag("a"), letter: 'a', commands: [1, 0] }, flag("b")]
+  commands: List<Text> = ["work", "run"]
+  conflicts = [Conflict { first: 2, second: 0 }, Conflict { first: 0, second: 1 }]
+  made = Table(options, commands, conflicts)
+  expect made.options == options and made.commands == commands and made.conflicts == conflicts
+}
+
 test accepts {
   :flag, :flag(true)                             => true
   :flag, :unset                                  => false

@@ -1,7 +1,7 @@
 import /argot
 import /src/option { Option }
 import /src/problem { Problem }
-import /src/table { Table }
+import /src/table { Conflict, Table }
 import ./sample { batch_table, flag, index_of, list, owned, parse, refusal, text, value }
 
 test "with no arguments, every option has its default" {
@@ -195,6 +195,13 @@ test "options that conflict are refused in either order" {
     message: "--quiet can't be used with --verbose",
     option: index_of("quiet"),
   }
+}
+
+test "each of several conflicts is refused, and they don't chain" {
+  conflicts = [Conflict { first: 0, second: 1 }, Conflict { first: 2, second: 1 }]
+  three = Table([flag("a"), flag("b"), flag("c")], [], conflicts)
+  expect argot.parse(three, [each("--a", "--c"), "--b"]) fails Problem { reason: :conflict, .. }
+  expect argot.parse(three, ["--a", "--c"]) succeeds
 }
 
 test "an option that ends up at its default conflicts with nothing" {
