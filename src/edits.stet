@@ -49,7 +49,7 @@ fn apply(table: Table, edit record: Record, change: Edit) fails Problem {
       check_index(table, new.option)
       :list(items) = edit record.values[new.option] else {
         message = "--{table.options[new.option].name} doesn't hold a list"
-        fail Problem { reason: :bad_value, message, option: new.option }
+        fail Problem(:bad_value, message, option: new.option)
       }
 
       items.push(new.item)
@@ -65,7 +65,5 @@ fn apply(table: Table, edit record: Record, change: Edit) fails Problem {
 }
 
 fn check_index(table: Table, index: Size) fails Problem {
-  if index >= table.options.size {
-    fail Problem { reason: :bad_record, message: "the table has no option {index}" }
-  }
+  if index >= table.options.size { fail Problem(:bad_record, "the table has no option {index}") }
 }

@@ -78,7 +78,7 @@ pub fn find_spelling(table: Table, command: Size?, typed: [u8]) -> Spelling fail
   option = table.options[index]
   if is_negated and option.negation() is none {
     message = "--{option.name} can't be negated"
-    fail Problem { reason: :unknown_option, message, option: index }
+    fail Problem(:unknown_option, message, option: index)
   }
 
   Spelling { option: index, is_negated }
@@ -180,7 +180,7 @@ fn negation_starts_with(option: Option, start: [u8]) -> Bool {
 
 fn unknown_option(table: Table, command: Size?, typed: [u8]) -> Problem {
   message = "unknown option {quoted(concat(["--", typed]))}"
-  with_likely_option(Problem { reason: :unknown_option, message }, table, command, typed)
+  with_likely_option(Problem(:unknown_option, message), table, command, typed)
 }
 
 // The usual slips are a letter in the wrong case, and a long name with only one dash.
@@ -189,12 +189,8 @@ fn unknown_letter(table: Table, command: Size?, bundle: [u8], at: Size) -> Probl
 
   size = if bundle.decode_char(at) is some((_, char_size)) { char_size } else { 1 }
   message = "unknown option {quoted(concat(["-", bundle[at..].first_items(size)]))}"
-  problem = with_likely_option(
-    Problem { reason: :unknown_option, message },
-    table,
-    command,
-    bundle[1..].cut('=').0,
-  )
+  problem =
+    with_likely_option(Problem(:unknown_option, message), table, command, bundle[1..].cut('=').0)
   if problem.suggestion is not none { return problem }
 
   for option in table.options {
@@ -214,7 +210,7 @@ fn with_likely_option(take problem: Problem, table: Table, command: Size?, typed
 }
 
 fn unknown_command(table: Table, typed: [u8]) -> Problem {
-  problem = Problem { reason: :unknown_command, message: "unknown subcommand {quoted(typed)}" }
+  problem = Problem(:unknown_command, "unknown subcommand {quoted(typed)}")
   suggest.with_likely_word(problem, typed, table.commands)
 }
 
@@ -228,7 +224,7 @@ fn ambiguous_option(table: Table, typed: [u8], fitting: [Spelling]) -> Problem {
   }
 
   message = "{quoted(concat(["--", typed]))} could be {words.join(" or ")}"
-  Problem { reason: :ambiguous_option, message }
+  Problem(:ambiguous_option, message)
 }
 
 pub fn misplaced_option(table: Table, index: Size) -> Problem {
@@ -237,5 +233,5 @@ pub fn misplaced_option(table: Table, index: Size) -> Problem {
   option = table.options[index]
   commands = option.commands.map(command => quoted(table.commands[command]))
   message = "--{option.name} has to follow the subcommand {commands.join(" or ")}"
-  Problem { reason: :misplaced_option, message, option: index }
+  Problem(:misplaced_option, message, option: index)
 }

@@ -50,7 +50,7 @@ pub fn can_be_passed(bytes: [u8]) -> Bool { not bytes.has(0) }
 
 pub fn check_operand(operand: [u8]) fails Problem {
   if not can_be_passed(operand) {
-    fail Problem { reason: :bad_value, message: "operand {quoted(operand)} has a zero byte" }
+    fail Problem(:bad_value, "operand {quoted(operand)} has a zero byte")
   }
 }
 

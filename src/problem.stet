@@ -19,12 +19,18 @@ pub type Reason =
   // A record or an edit has options or a subcommand that aren't the table's.
   | bad_record
 
+// A text with no line ending, other control character or change of direction.
+pub type Message = Text where is_safe_to_print(it)
+
+fn is_safe_to_print(text: Str) -> Bool { text.chars.all(char => not char.is_unsafe_to_print()) }
+
 // Why a call was refused.
 pub data Problem {
   reason: Reason,
-  // One line that's safe to print, whatever bytes it quotes.
-  message: Text,
-  // The option, subcommand or choice that was likely meant. The message mentions it too.
+  // One line that's safe to print, whatever was typed and whatever the table's names are.
+  message: Message,
+  // The option, subcommand or choice that was likely meant, as it would be typed. So it isn't
+  // escaped, as it is where the message mentions it.
   suggestion: Text? = none,
   // The option that it's about, as an index into the table's options.
   option: Size? = none,
@@ -32,23 +38,40 @@ pub data Problem {
   argument: Size? = none,
 }
 
-// Quotes outside bytes for a message. Those that aren't UTF-8, or that a terminal would act on, are
-// written as \xNN.
-pub fn quoted(bytes: [u8]) -> Text {
-  var text = "'", at = 0
+// Words a problem. A table's names may have any characters, so the whole message is escaped.
+pub fn Problem.new(reason: Reason, message: Str, option: Size? = none) -> Problem {
+  Problem { reason, message: escaped(message), option }
+}
+
+// Quotes outside bytes for a message.
+pub fn quoted(bytes: [u8]) -> Text { "'{escaped(bytes)}'" }
+
+// Writes the bytes that aren't UTF-8, or that a terminal would act on, as \xNN.
+pub fn escaped(bytes: [u8]) -> Message {
+  var text = "", at = 0
   while at < bytes.size {
-    if bytes.decode_char(at) is some((char, size))
-        and not char.is_unsafe_to_print()
-        and char >= ' ' {
+    invariant is_safe_to_print(text)
+
+    if bytes.decode_char(at) is some((char, size)) and not char.is_unsafe_to_print() {
       text.push_char(char)
       at += size
     } else {
-      text.add("\\x{bytes[at].hex(2)}")
+      for char in ['\\', 'x', hex_digit(bytes[at] / 16), hex_digit(bytes[at] % 16)] {
+        text.push_char(char)
+      }
+
       at += 1
     }
   }
 
-  text + "'"
+  // allow(slow-guard): It's proved, and is one more pass over the message of a call that failed.
+  text
+}
+
+fn hex_digit(n: u8) -> Char {
+  require n < 16
+
+  Char(if n < 10 { '0' + n } else { 'a' + (n - 10) })
 }
 
 test quoted {

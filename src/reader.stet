@@ -247,5 +247,5 @@ fn bad_value(table: Table, index: Size, text: [u8]) -> Problem {
 fn refusal(table: Table, index: Size, reason: Reason, complaint: Str) -> Problem {
   proved require index < table.options.size
 
-  Problem { reason, message: "--{table.options[index].name} {complaint}", option: index }
+  Problem(reason, "--{table.options[index].name} {complaint}", option: index)
 }

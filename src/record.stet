@@ -83,7 +83,7 @@ pub fn record_of(table: Table, take line: Line) -> Record fails Problem {
 
     value = value_after(option, groups[index]) else {
       message = "--{option.name} is given too many times, since it needs {option.wanted()}"
-      fail Problem { reason: :bad_value, message, option: index }
+      fail Problem(:bad_value, message, option: index)
     }
 
     values.push(value)
@@ -206,12 +206,12 @@ pub fn check_record(table: Table, record: Record) fails Problem {
 
 fn check_shape(table: Table, command: Size?, value_count: Size) fails Problem {
   if command is some(index) and index >= table.commands.size {
-    fail Problem { reason: :bad_record, message: "the table has no subcommand {index}" }
+    fail Problem(:bad_record, "the table has no subcommand {index}")
   }
 
   if value_count != table.options.size {
     message = "the record has {value_count} values for {table.options.size} options"
-    fail Problem { reason: :bad_record, message }
+    fail Problem(:bad_record, message)
   }
 }
 
@@ -221,7 +221,7 @@ fn check_value(table: Table, command: Size?, index: Size, value: Value) fails Pr
   option = table.options[index]
   if not option.allows(value) {
     message = "--{option.name} needs {option.wanted()}"
-    fail Problem { reason: :bad_value, message, option: index }
+    fail Problem(:bad_value, message, option: index)
   }
 
   if value != option.default_value and not option.belongs_to(command) {
@@ -239,7 +239,7 @@ fn check_conflicts(table: Table, values: [Value]) fails Problem {
     if values[conflict.first] != first.default_value
         and values[conflict.second] != second.default_value {
       message = "--{second.name} can't be used with --{first.name}"
-      fail Problem { reason: :conflict, message, option: conflict.second }
+      fail Problem(:conflict, message, option: conflict.second)
     }
   }
 }

@@ -1,7 +1,7 @@
 // Suggested spellings. This module only ever adds one to a Problem, and gives nothing back that a
 // parser could act on.
 
-import ./problem { Problem, quoted }
+import ./problem { Problem, escaped, quoted }
 
 // Suggests the word that was likely meant, if there is one. `dashes` goes before it.
 pub fn with_likely_word(
@@ -15,7 +15,7 @@ pub fn with_likely_word(
 }
 
 pub fn with_suggestion(take problem: Problem, suggestion: Str) -> Problem {
-  message = "{problem.message} (did you mean {quoted(suggestion)}?)"
+  message = escaped("{problem.message} (did you mean {quoted(suggestion)}?)")
   Problem { ..problem, message, suggestion }
 }
 

@@ -151,4 +151,4 @@ fn bad_option(index: Size, option: Option, flaw: Str) -> Problem {
   Problem { ..bad_table("option {quoted(option.name)} {flaw}"), option: index }
 }
 
-fn bad_table(message: Str) -> Problem { Problem { reason: :bad_table, message } }
+fn bad_table(message: Str) -> Problem { Problem(:bad_table, message) }
