@@ -13,15 +13,21 @@
 4. An abbreviation is accepted only if it fits exactly one option.
 5. A suggested spelling is never applied automatically.
 6. A parsed record has a value of the right type and range for every option, and no conflict, so it can always be written again.
+7. An accepted table has every option, subcommand and conflict that the caller passed.
+8. An edited record has every edit, made in order, and is otherwise the same as the original.
+9. A problem's message is one line that's safe to print, whatever was typed and whatever the table's names are.
 
 ## Other rules
 - A list's first item replaces its default, but a count goes up from its default.
+- An edit that appends to a list keeps what the list has, even if that's its default.
+- A record has to be valid before and after its edits, but not between them. A change of subcommand resets the options that don't belong to the new one, and changing back doesn't restore them.
 - A bad value is refused even if a later one would replace it.
 - As with getopt, `-l=a` gives the value `=a`, and `-5` is a letter and not an operand.
 - Negations count as spellings, so `--no` is ambiguous between `--notify` and `--no-color`, and it means `--no-color` if that's the only spelling that it fits. `--no-NAME` for an option that has no negation is refused, even if it's the start of another's.
 - Before the subcommand, an abbreviation competes with every option in the table. After it, it competes with the global options and that subcommand's. The full name of another subcommand's option is refused, and never taken for an abbreviation.
 - A word after `--` is an operand, even if it's a subcommand's name.
 - A table is refused if a name is empty, begins with a dash, or has `=` or a zero byte. An option's name can't begin with `no-` either: declare `cache` with a default of on, to get `--no-cache`.
+- A name may have control characters. A message shows them as `\xNN`, but a problem's `suggestion` has them as they are.
 - Two options may have the same name or letter only if they share no subcommand.
 - A suggestion is the only word that begins with what was typed, or else the nearest within two slips (one for a word under six bytes, and none under three). Case, and `_` for `-`, don't count as slips.
 - A subcommand is never required, and nor is an option or an operand. The caller checks for those.

@@ -2,6 +2,7 @@
 // `lookup.find_spelling`, and the one about suggestions is on `parse`.
 
 import ./argot { parse, write }
+import ./src/edits { Edit, edited }
 import ./src/option { Option, Value }
 import ./src/plain
 import ./src/record { Record, line_of }
@@ -55,5 +56,31 @@ spec fn is_as_declared(option: Option, value: Value) -> Bool {
     :text => stays_unset or value is :text(_)
     :choice(words) => stays_unset or (value is :choice(index) and index < words.size)
     :list => value is :list(_)
+  }
+}
+
+// **Edits.** A worker doesn't lose an option or an operand that no edit was about.
+pub proof fn keeps_unedited_option(table: Table, record: Record, edits: [Edit], index: Size) {
+  require index < table.options.size
+  require every change in edits { leaves_alone(change, table.options[index], index) }
+
+  claim if edited(table, record, edits) returns changed {
+    changed.values[index] == record.values[index]
+  }
+}
+
+pub proof fn keeps_unedited_operands(table: Table, record: Record, edits: [Edit]) {
+  require every change in edits { change is not :set_operands(_) }
+
+  claim if edited(table, record, edits) returns changed { changed.operands == record.operands }
+}
+
+spec fn leaves_alone(change: Edit, option: Option, index: Size) -> Bool {
+  match change {
+    :set(new) => new.option != index
+    :reset(target) => target != index
+    :append(new) => new.option != index
+    :set_operands(_) => true
+    :set_command(command) => option.belongs_to(command)
   }
 }

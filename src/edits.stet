@@ -2,6 +2,7 @@
 // parts of the record were its own memory and which were the library's.
 
 import ./option { Value }
+import ./outcome { can_be_made, is_outcome }
 import ./problem { Problem }
 import ./record { Record, check_record, is_valid }
 import ./table { Table }
@@ -22,12 +23,33 @@ pub type Edit =
 // Returns a copy of a record with these edits made in order. It fails unless the records before and
 // after are both ones that could be written. The edits may point into the original.
 export fn edited(table: Table, record: Record, edits: [Edit]) -> Record fails Problem {
-  claim if succeeds { is_valid(table, result) }
+  claim if succeeds { is_valid(table, record) and is_valid(table, result) }
+
+  // **Edits.** The result has every edit, made in order, and is otherwise the same.
+  claim if succeeds {
+    can_be_made(table, record, edits) and is_outcome(table, record, edits, result)
+  }
+
+  // Edits that can be made, and that end in a valid record, are never refused.
+  claim every wanted: Record {
+    if is_valid(table, record)
+        and can_be_made(table, record, edits)
+        and is_outcome(table, record, edits, wanted)
+        and is_valid(table, wanted) {
+      succeeds and result == wanted
+    }
+  }
 
   check_record(table, record)
 
   var changed = copy record
-  for change in edits { apply(table, edit changed, change) }
+  for at, change in edits {
+    invariant can_be_made(table, record, edits[..at])
+      and is_outcome(table, record, edits[..at], changed)
+
+    apply(table, edit changed, change)
+  }
+
   check_record(table, changed)
   changed
 }

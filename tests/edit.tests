@@ -20,6 +20,36 @@ test "edits change what they name, and nothing else" {
   expect after(["-vj8", "-lfile", "a"], changes) == parse(["-vj2", "-eLANG=C", "-ex", "--", "-b"])
 }
 
+test "edits are made in order" {
+  jobs = index_of("jobs")
+  two = Edit.set(NewValue { option: jobs, value: :number(2) })
+  expect after(["-j8"], [two, :reset(jobs)]) == parse([])
+  expect after(["-j8"], [:reset(jobs), two]) == parse(["-j2"])
+}
+
+test "an item is appended even if the list already has it" {
+  again = Edit.append(NewItem { option: index_of("env"), item: ['x'] })
+  expect after(["-ex"], [again, again]) == parse(["-ex", "-ex", "-ex"])
+}
+
+test "the operands may be replaced with none" {
+  expect after(["a", "b"], [:set_operands([])]) == parse([])
+}
+
+test "the operands outlast any change of subcommand" {
+  two = Table([], ["run", "work"])
+  command = each(none, some(0), some(1))
+  expect edited(two, argot.parse(two, ["run", "a"]), [:set_command(command)])
+    == Record { command, values: [], operands: owned(["a"]) }
+}
+
+test "a record that couldn't be written is refused, even if the edits would mend it" {
+  jobs = index_of("jobs")
+  var record = parse([])
+  record.values[jobs] = :number(65)
+  expect edited(batch_table(), record, [:reset(jobs)]) fails Problem { reason: :bad_value, .. }
+}
+
 test "only the outcome has to be free of conflicts" {
   hush = Edit.set(NewValue { option: index_of("quiet"), value: :flag(true) })
   expect after(["-v"], [hush]) fails Problem { reason: :conflict, .. }
