@@ -40,6 +40,23 @@ pub spec fn fits_only(table: Table, command: Size?, spelling: Spelling, typed: [
   }
 }
 
+// Whether a word is an option's whole name, or that after `no-`, even if it can't be used here.
+pub spec fn is_whole_name(table: Table, typed: [u8]) -> Bool {
+  any option in table.options {
+    word_of(option, false) == typed or word_of(option, true) == typed
+  }
+}
+
+// Whether what was typed stands for this spelling, in full or as an abbreviation.
+pub spec fn means(table: Table, command: Size?, typed: [u8], spelling: Spelling) -> Bool {
+  is_usable(table, command, spelling)
+    and if is_whole_name(table, typed) {
+      is_in_full(table, spelling, typed)
+    } else {
+      not typed.is_empty() and fits_only(table, command, spelling, typed)
+    }
+}
+
 // The spelling in full, without its two dashes.
 fn Spelling.word(self, table: Table) -> Text {
   proved require @option < table.options.size
@@ -67,6 +84,12 @@ pub fn find_spelling(table: Table, command: Size?, typed: [u8]) -> Spelling fail
     }
   }
 
+  // So is an abbreviation that fits exactly one, unless it's empty or is itself a name.
+  claim if succeeds { means(table, command, typed, result) }
+  claim every spelling: Spelling {
+    if means(table, command, typed, spelling) { succeeds and result == spelling }
+  }
+
   // No name begins with `no-`, so what does can only be a negation.
   is_negated = typed.starts_with("no-")
   name = if is_negated { typed[3..] } else { typed }
@@ -91,6 +114,10 @@ pub fn find_letter(table: Table, command: Size?, bundle: [u8], at: Size) -> Size
     result < table.options.size
       and table.options[result].letter == bundle[at]
       and table.options[result].belongs_to(command)
+  }
+
+  claim every index, option in table.options {
+    if option.letter == bundle[at] and option.belongs_to(command) { succeeds and result == index }
   }
 
   letter = bundle[at]
@@ -125,12 +152,25 @@ fn find_option(table: Table, command: Size?, matches: pure fn(Option) -> Bool) -
 // Finds the only spelling that begins with an abbreviation.
 fn expand(table: Table, command: Size?, typed: [u8]) -> Spelling fails Problem {
   claim if succeeds {
-    is_usable(table, command, result) and fits_only(table, command, result, typed)
+    not typed.is_empty()
+      and is_usable(table, command, result)
+      and fits_only(table, command, result, typed)
+  }
+
+  claim every spelling: Spelling {
+    if not typed.is_empty()
+        and is_usable(table, command, spelling)
+        and fits_only(table, command, spelling, typed) {
+      succeeds
+    }
   }
 
   fitting = spellings(table, command, typed)
   if typed.is_empty() or fitting.is_empty() { fail unknown_option(table, command, typed) }
-  if fitting.size > 1 { fail ambiguous_option(table, typed, fitting) }
+  if fitting.size > 1 {
+    prove fitting[0] != fitting[1] and fitting.has(fitting[0]) and fitting.has(fitting[1])
+    fail ambiguous_option(table, typed, fitting)
+  }
 
   index = fitting[0].option
   if not table.options[index].belongs_to(command) { fail misplaced_option(table, index) }
@@ -144,6 +184,8 @@ fn spellings(table: Table, command: Size?, start: [u8]) -> List<Spelling> {
   claim every spelling: Spelling {
     result.has(spelling) == (is_rival(table, command, spelling) and fits(table, spelling, start))
   }
+
+  claim every i, spelling in result { not result[..i].has(spelling) }
 
   var found = List<Spelling>()
   for index, option in table.options {
