@@ -1,5 +1,6 @@
 // Reads an argument list into a Line.
 
+import ./grammar { Reading }
 import ./line { Change, Line, Setting, is_option_of, is_sound, suits }
 import ./lookup
 import ./option { Option, Value, can_be_passed, check_operand }
@@ -21,7 +22,26 @@ spec fn Reader.is_sound_for(self, table: Table) -> Bool {
     and (if @waiting is some(index) { is_option_of(table, @line.command, index) })
 }
 
+spec fn Reader.reading(self) -> Reading {
+  Reading {
+    command: @line.command,
+    settings: @line.settings,
+    operands: @line.operands,
+    waiting: @waiting,
+    options_ended: @options_ended,
+  }
+}
+
 pub fn read_line(table: Table, arguments: [[u8]]) -> Line fails Problem {
+  claim succeeds
+    == (grammar.reading_of(table, arguments) is some(reading) and reading.waiting is none)
+  claim if succeeds {
+    grammar.reading_of(table, arguments) is some(reading)
+      and result.command == reading.command
+      and result.settings == reading.settings
+      and result.operands == reading.operands
+  }
+
   claim if succeeds { is_sound(table, result) }
   claim every line: Line {
     if plain.is_writable(table, line) and plain.spells(table, line, arguments) {
@@ -31,13 +51,17 @@ pub fn read_line(table: Table, arguments: [[u8]]) -> Line fails Problem {
 
   var reader = Reader {}
   for at, argument in arguments {
+    invariant grammar.reading_of(table, arguments[..at]) == reader.reading()
     invariant every line: Line {
       if plain.is_writable(table, line) and plain.spells(table, line, arguments) {
         has_read(reader, table, line, at)
       }
     }
 
-    reader.read(table, argument) catch problem { fail Problem { ..problem, argument: at } }
+    reader.read(table, argument) catch problem {
+      proof grammar.stays_refused(table, arguments, at + 1)
+      fail Problem { ..problem, argument: at }
+    }
   }
 
   if reader.waiting is some(index) {
@@ -76,6 +100,8 @@ fn Reader.read(edit self, table: Table, argument: [u8]) fails Problem {
   spec is_open = before.waiting is none and not before.options_ended
 
   claim if succeeds { @is_sound_for(table) }
+  claim grammar.after_argument(table, before.reading(), argument)
+    == if succeeds { @reading() } else { none }
 
   // Each kind of argument in a plain spelling has the effect that was meant.
   claim every command, name in table.commands {
@@ -139,6 +165,8 @@ fn Reader.read_operand(edit self, operand: [u8]) fails Problem {
 fn Reader.read_long(edit self, table: Table, body: [u8]) fails Problem {
   proved require @is_sound_for(table)
   claim if succeeds { @is_sound_for(table) }
+  claim grammar.after_long(table, (old self).reading(), body)
+    == if succeeds { @reading() } else { none }
   claim every setting: Setting {
     if plain.is_writable_setting(table, old @line.command, setting)
         and body == plain.body_of(table.options[setting.option], setting.change) {
@@ -168,8 +196,12 @@ fn Reader.read_long(edit self, table: Table, body: [u8]) fails Problem {
 fn Reader.read_letters(edit self, table: Table, bundle: [u8]) fails Problem {
   proved require @is_sound_for(table)
   claim if succeeds { @is_sound_for(table) }
+  spec whole = grammar.after_letters(table, (old self).reading(), bundle, 1)
+  claim whole == if succeeds { @reading() } else { none }
 
   for at in 1..bundle.size {
+    invariant whole == grammar.after_letters(table, @reading(), bundle, at)
+
     index = lookup.find_letter(table, @line.command, bundle, at)
     if bare_change(table.options[index]) is none and at + 1 < bundle.size {
       @line.settings.push(with_value(table, index, bundle[at + 1..]))
@@ -214,6 +246,7 @@ fn with_value(table: Table, index: Size, text: [u8]) -> Setting fails Problem {
 
 // Returns none if the option doesn't allow the value that `text` spells.
 fn change_for(option: Option, text: [u8]) -> Change? {
+  claim result == grammar.change_of(option, text)
   claim if result is some(change) { suits(option, change) }
   claim every change: Change {
     if (if option.kind is :choice(words) { are_words(words) })

@@ -1,0 +1,159 @@
+// For proofs, what any argument list says, however a person typed it. The reader is proved to
+// accept just these lists, and to read them so. Each function returns none for what's refused.
+
+import ./line { Change, Setting }
+import ./lookup { Spelling, means }
+import ./option { Option }
+import ./table { Table }
+
+// What the arguments so far have said.
+pub spec data Reading {
+  command: Size?,
+  settings: List<Setting>,
+  operands: List<List<u8>>,
+  // The option whose value is the next argument.
+  waiting: Size?,
+  // Whether there has been a `--`.
+  options_ended: Bool,
+}
+
+pub spec fn reading_of(table: Table, arguments: [[u8]]) -> Reading? {
+  last = arguments.last() else return Reading {
+    command: none,
+    settings: [],
+    operands: [],
+    waiting: none,
+    options_ended: false,
+  }
+
+  after_argument(table, try reading_of(table, arguments[..arguments.size - 1]), last)
+}
+
+pub spec fn after_argument(table: Table, before: Reading, argument: [u8]) -> Reading? {
+  opaque
+  if before.waiting is some(index) {
+    return after_value(table, Reading { ..before, waiting: none }, index, argument)
+  }
+
+  if not before.options_ended {
+    if argument == "--" { return Reading { ..before, options_ended: true } }
+    if argument.starts_with("--") { return after_long(table, before, argument[2..]) }
+    if argument.starts_with("-") and argument != "-" {
+      return after_letters(table, before, argument, 1)
+    }
+
+    if before.command is none and not table.commands.is_empty() {
+      command = try table.commands.find_where(name => name.bytes == argument)
+      return Reading { ..before, command }
+    }
+  }
+
+  if is_c_string(argument) {
+    Reading { ..before, operands: before.operands + [argument] }
+  } else {
+    none
+  }
+}
+
+// `body` is what follows the two dashes.
+pub spec fn after_long(table: Table, before: Reading, body: [u8]) -> Reading? {
+  opaque
+  (typed, value) = body.cut('=')
+  after_spelling(table, before, try spelling_of(table, before.command, typed), value)
+}
+
+pub spec fn after_spelling(
+  table: Table,
+  before: Reading,
+  spelling: Spelling,
+  value: [u8]?,
+) -> Reading? {
+  option = try table.options.get(spelling.option)
+  match (spelling.is_negated, value) {
+    (true, some(_)) => none
+    (true, none) => after_change(before, spelling.option, :set(try option.negation()))
+    (false, some(text)) => after_value(table, before, spelling.option, text)
+    (false, none) => after_bare(before, spelling.option, option)
+  }
+}
+
+pub spec fn spelling_of(table: Table, command: Size?, typed: [u8]) -> Spelling? {
+  opaque
+
+  claim if result is some(spelling) { means(table, command, typed, spelling) }
+  claim if result is none {
+    every spelling: Spelling { not means(table, command, typed, spelling) }
+  }
+
+  for option, _ in table.options {
+    invariant every spelling: Spelling {
+      spelling.option >= option or not means(table, command, typed, spelling)
+    }
+
+    name = Spelling { option, is_negated: false }
+    negation = Spelling { option, is_negated: true }
+    if means(table, command, typed, name) { return name }
+    if means(table, command, typed, negation) { return negation }
+  }
+
+  none
+}
+
+// Reads a bundle's letters from `at` on.
+pub spec fn after_letters(table: Table, before: Reading, bundle: [u8], at: Int) -> Reading? {
+  decreases max(bundle.size - at, 0)
+
+  letter = bundle.get(at) else return before
+  index = try table.options.find_where(
+    option => option.letter == letter and option.belongs_to(before.command)
+  )
+  option = table.options[index]
+  if option.kind is :flag | :count(_) or at == bundle.size - 1 {
+    after_letters(table, after_bare(before, index, option), bundle, at + 1)
+  } else {
+    after_value(table, before, index, bundle[at + 1..])
+  }
+}
+
+pub spec fn after_bare(before: Reading, index: Size, option: Option) -> Reading {
+  match option.kind {
+    :flag => after_change(before, index, :set(:flag(true)))
+    :count(_) => after_change(before, index, :increment)
+    else => Reading { ..before, waiting: index }
+  }
+}
+
+pub spec fn after_value(table: Table, before: Reading, index: Size, text: [u8]) -> Reading? {
+  after_change(before, index, try change_of(try table.options.get(index), text))
+}
+
+// What it does to give an option this text. A choice's word has to be exact.
+pub spec fn change_of(option: Option, text: [u8]) -> Change? {
+  opaque
+  match option.kind {
+    :flag => none
+    :count(limit) => number_within(text, 0, limit)
+    :number(bounds) => number_within(text, bounds.min, bounds.max)
+    :text => if is_c_string(text) { :set(:text(text)) } else { none }
+    :choice(words) => :set(:choice(try words.find_where(word => word.bytes == text)))
+    :list => if is_c_string(text) { :append(text) } else { none }
+  }
+}
+
+pub spec fn number_within(text: [u8], least: Int, most: Int) -> Change? {
+  number = try parsed_int(text)
+  if least <= number <= most { :set(:number(number)) } else { none }
+}
+
+pub spec fn after_change(before: Reading, option: Size, change: Change) -> Reading {
+  Reading { ..before, settings: before.settings + [Setting { option, change }] }
+}
+
+// The size is the most that any list in code can have.
+pub spec fn is_c_string(bytes: [u8]) -> Bool { bytes.size <= 1 << 48 and not bytes.has(0) }
+
+// No later argument makes up for one that's refused.
+pub proof fn stays_refused(table: Table, arguments: [[u8]], count: Int) {
+  require 0 <= count <= arguments.size, reading_of(table, arguments[..count]) is none
+  claim reading_of(table, arguments) is none
+}
