@@ -4,6 +4,7 @@
 must not panic
 
 import ./src/edits
+import ./src/meaning { is_record_for }
 import ./src/problem { Problem }
 import ./src/reader
 import ./src/record { Record, is_valid, line_of, record_of }
@@ -14,6 +15,12 @@ import ./src/writer
 // Parses a program's arguments, which don't include its own name.
 export fn parse(table: Table, arguments: [[u8]]) -> Record fails Problem {
   claim if succeeds { is_valid(table, result) }
+
+  // **Meaning.** It accepts just the lists that stand for a record, and returns that record.
+  claim if succeeds { is_record_for(table, arguments, result) }
+  claim every record: Record {
+    if is_record_for(table, arguments, record) { succeeds and result == record }
+  }
 
   // **Suggestions.** A parse that so much as looks for one ends in a refusal.
   claim if succeeds {

@@ -208,7 +208,14 @@ fn Reader.read_letters(edit self, table: Table, bundle: [u8]) fails Problem {
       return
     }
 
+    // One step of the grammar, which the prover doesn't always find for itself.
+    spec next = grammar.after_bare(@reading(), index, table.options[index])
+    prove whole == grammar.after_letters(table, next, bundle, at + 1) by {
+      unfold grammar.after_letters(table, @reading(), bundle, at)
+    }
+
     @read_bare(table, index)
+    prove @reading() == next
   }
 }
 

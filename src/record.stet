@@ -2,6 +2,7 @@
 
 import ./line { Line, Setting, is_sound, suits }
 import ./lookup
+import ./meaning { are_values_of, come_to, count_after, stays_over_limit }
 import ./option { Option, Value, can_be_passed, check_operand }
 import ./plain
 import ./problem { Problem }
@@ -67,6 +68,18 @@ pub spec fn stand_for_value(settings: [Setting], option: Option, value: Value) -
 pub fn record_of(table: Table, take line: Line) -> Record fails Problem {
   proved require is_sound(table, line)
   claim if succeeds { is_valid(table, result) }
+  claim if succeeds {
+    result.command == (old line).command
+      and result.operands == (old line).operands
+      and are_values_of(table, (old line).settings, result.values)
+  }
+
+  claim every record: Record {
+    if are_values_of(table, (old line).settings, record.values) {
+      succeeds and result.values == record.values
+    }
+  }
+
   claim every record: Record {
     if is_valid(table, record) and stands_for(table, old line, record) {
       succeeds and result == record
@@ -77,6 +90,14 @@ pub fn record_of(table: Table, take line: Line) -> Record fails Problem {
   var values = List<Value>()
   for index, option in table.options {
     invariant values.size == index
+    invariant every i, value in values {
+      come_to(table.options[i], settings_of(line.settings, i), value)
+    }
+
+    invariant every record: Record {
+      if are_values_of(table, line.settings, record.values) { values == record.values[..index] }
+    }
+
     invariant every record: Record {
       if stands_for(table, line, record) { values == record.values[..index] }
     }
@@ -112,7 +133,11 @@ fn group_by_option(settings: [Setting], option_count: Size) -> List<List<Setting
 fn value_after(option: Option, settings: [Setting]) -> Value? {
   proved require option.allows(option.default_value)
   proved require every setting in settings { suits(option, setting.change) }
-  claim if result is some(value) { option.allows(value) }
+  claim if result is some(value) { option.allows(value) and come_to(option, settings, value) }
+  claim every wanted: Value {
+    if come_to(option, settings, wanted) { result == wanted }
+  }
+
   claim if settings.is_empty() { result == option.default_value }
   claim every wanted: Value {
     if stand_for_value(settings, option, wanted) { result == wanted }
@@ -122,6 +147,7 @@ fn value_after(option: Option, settings: [Setting]) -> Value? {
   for at, setting in settings {
     // So a count always holds a number and a list its items, and neither panic below is reached.
     invariant option.allows(value)
+    invariant come_to(option, settings[..at], value)
     invariant every wanted: Value {
       if at > 0 and stand_for_value(settings, option, wanted) {
         if wanted is :list(items) and not items.is_empty() {
@@ -136,6 +162,12 @@ fn value_after(option: Option, settings: [Setting]) -> Value? {
       :set(given) => value = given
       :increment => {
         :number(count) = value else panic("only a count is incremented")
+        prove if option.kind is :count(limit) and count == limit {
+          count_after(option, settings) is none
+        } by {
+          stays_over_limit(option, settings, at + 1)
+        }
+
         value = :number(try count.checked_add(1))
         if not option.allows(value) { return none }
       }
