@@ -1,7 +1,8 @@
-// The rules in NOTES.md, as laws about the calls that C makes. The one about abbreviations is on
-// `lookup.find_spelling`, and the one about suggestions is on `parse`.
+// The rules in NOTES.md, as laws about the calls that C makes. Those about abbreviations are in
+// src/abbreviations.stet, and others are claims on the calls themselves.
 
 import ./argot { parse, write }
+import ./src/abbreviations
 import ./src/edits { Edit, edited }
 import ./src/option { Option, Value }
 import ./src/plain

@@ -101,6 +101,7 @@ pub spec fn spelling_of(table: Table, command: Size?, typed: [u8]) -> Spelling? 
 
 // Reads a bundle's letters from `at` on.
 pub spec fn after_letters(table: Table, before: Reading, bundle: [u8], at: Int) -> Reading? {
+  claim if result is some(after) { after.options_ended == before.options_ended }
   decreases max(bundle.size - at, 0)
 
   letter = bundle.get(at) else return before

@@ -1,0 +1,132 @@
+// The rule about abbreviations, as laws about `parse`. Each is for an argument anywhere in a list.
+
+import /argot { parse }
+import ./grammar { Reading, after_long, reading_of, spelling_of, stays_refused }
+import ./lookup { Spelling, fits, fits_only, is_in_full, is_rival, is_whole_name, means, word_of }
+import ./table { Table }
+
+// Whether the argument at `at` is a long option, and not a value or an operand that looks like one.
+// `command` is the subcommand before it, and the option is `--typed` or `--typed=value`.
+pub spec fn is_long_option(
+  table: Table,
+  arguments: [[u8]],
+  at: Size,
+  command: Size?,
+  typed: [u8],
+) -> Bool {
+  at < arguments.size
+    and arguments[at].size > 2
+    and arguments[at].starts_with("--")
+    and arguments[at][2..].cut('=').0 == typed
+    and reading_of(table, arguments[..at]) is some(before)
+    and before.command == command
+    and before.waiting is none
+    and not before.options_ended
+}
+
+// A list is accepted only if each long option is a full spelling, or the start of exactly one.
+pub proof fn fits_exactly_one(
+  table: Table,
+  arguments: [[u8]],
+  at: Size,
+  command: Size?,
+  typed: [u8],
+) {
+  require is_long_option(table, arguments, at, command, typed)
+
+  claim if parse(table, arguments) returns _ {
+    spelling_of(table, command, typed) is some(spelling)
+      and (is_in_full(table, spelling, typed) or fits_only(table, command, spelling, typed))
+  }
+
+  if spelling_of(table, command, typed) is none {
+    prove reading_of(table, arguments[..at + 1]) is none
+    stays_refused(table, arguments, at + 1)
+  }
+}
+
+// The parser never guesses between two options.
+pub proof fn never_guesses(
+  table: Table,
+  arguments: [[u8]],
+  at: Size,
+  command: Size?,
+  typed: [u8],
+  one: Spelling,
+  other: Spelling,
+) {
+  require is_long_option(table, arguments, at, command, typed), not is_whole_name(table, typed)
+  require is_rival(table, command, one), fits(table, one, typed)
+  require is_rival(table, command, other), fits(table, other, typed)
+
+  claim if parse(table, arguments) returns _ { one == other }
+
+  fits_exactly_one(table, arguments, at, command, typed)
+}
+
+// Spelling an abbreviation out changes nothing. So it's accepted, and sets the option that it fits.
+pub proof fn is_as_good_as_in_full(
+  table: Table,
+  short: [[u8]],
+  long: [[u8]],
+  at: Size,
+  command: Size?,
+  typed: [u8],
+  spelling: Spelling,
+) {
+  require is_long_option(table, short, at, command, typed), means(table, command, typed, spelling)
+  require long.size == short.size, long[..at] == short[..at], long[at + 1..] == short[at + 1..]
+  require long[at]
+    == "--".bytes
+      + word_of(table.options[spelling.option], spelling.is_negated)
+      + short[at][2 + typed.size..]
+
+  claim if parse(table, short) returns record { parse(table, long) == record }
+  claim if parse(table, long) returns record { parse(table, short) == record }
+
+  spec word = word_of(table.options[spelling.option], spelling.is_negated)
+  prove not word.has('=') and word.size > 0
+  prove long[at][2..].cut('=').0 == word and long[at][2..].cut('=').1 == short[at][2..].cut('=').1
+  prove is_whole_name(table, word) and means(table, command, word, spelling)
+  prove spelling_of(table, command, typed) == spelling
+  prove spelling_of(table, command, word) == spelling
+  prove every before: Reading {
+    if before.command == command {
+      after_long(table, before, long[at][2..]) == after_long(table, before, short[at][2..])
+    }
+  }
+
+  prove reading_of(table, long[..at + 1]) == reading_of(table, short[..at + 1])
+  reads_on_alike(table, short, long, at + 1)
+}
+
+// Two lists that read alike so far, and that end with the same arguments, read alike in full.
+proof fn reads_on_alike(table: Table, a: [[u8]], b: [[u8]], count: Int) {
+  require 0 <= count <= a.size, a.size == b.size, a[count..] == b[count..]
+  require reading_of(table, a[..count]) == reading_of(table, b[..count])
+  claim reading_of(table, a) == reading_of(table, b)
+  decreases a.size - count
+
+  if count < a.size {
+    prove a[count] == b[count]
+    reads_on_alike(table, a, b, count + 1)
+  }
+}
+
+// The laws above do apply to what people type. This says so without the grammar: an argument with
+// two dashes is a long option after any list that could be parsed by itself and has no `--`.
+pub proof fn applies_after_a_whole_list(table: Table, arguments: [[u8]], at: Size) {
+  require at < arguments.size, arguments[at].size > 2, arguments[at].starts_with("--")
+  require every argument in arguments[..at] { argument != "--" }
+
+  claim if parse(table, arguments[..at]) returns before {
+    is_long_option(table, arguments, at, before.command, arguments[at][2..].cut('=').0)
+  }
+
+  only_two_dashes_end_options(table, arguments[..at])
+}
+
+proof fn only_two_dashes_end_options(table: Table, arguments: [[u8]]) {
+  require every argument in arguments { argument != "--" }
+  claim if reading_of(table, arguments) is some(reading) { not reading.options_ended }
+}
