@@ -134,6 +134,11 @@ fn option_flaw(option: Option, command_count: Size) -> Str? {
 const needs_name = "needs a name that has no = or zero byte, and doesn't begin with a dash"
 
 fn is_name(name: Str) -> Bool {
+  claim result
+    == (name.size > 0
+      and not name.starts_with("-")
+      and every byte in name.bytes { byte != '=' and byte != 0 })
+
   not name.is_empty() and name[0] != '-' and not name.has('=') and can_be_passed(name)
 }
 
