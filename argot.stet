@@ -14,7 +14,9 @@ import ./src/writer
 
 // Parses a program's arguments, which don't include its own name.
 export fn parse(table: Table, arguments: [[u8]]) -> Record fails Problem {
+  claim terminates
   claim if succeeds { is_valid(table, result) }
+  claim if fails problem { problem.is_within(table.options.size, arguments.size) }
 
   // **Meaning.** It accepts just the lists that stand for a record, and returns that record.
   claim if succeeds { is_record_for(table, arguments, result) }
@@ -33,7 +35,9 @@ export fn parse(table: Table, arguments: [[u8]]) -> Record fails Problem {
 // Writes arguments that parse back to this record, and leaves out each option that has its default.
 // They don't include the program's name.
 export fn write(table: Table, record: Record) -> List<List<u8>> fails Problem {
+  claim terminates
   claim succeeds == is_valid(table, record)
+  claim if fails problem { problem.is_within(table.options.size, 0) }
 
   writer.write_line(table, line_of(table, record))
 }

@@ -23,7 +23,9 @@ pub type Edit =
 // Returns a copy of a record with these edits made in order. It fails unless the records before and
 // after are both ones that could be written. The edits may point into the original.
 export fn edited(table: Table, record: Record, edits: [Edit]) -> Record fails Problem {
+  claim terminates
   claim if succeeds { is_valid(table, record) and is_valid(table, result) }
+  claim if fails problem { problem.is_within(table.options.size, 0) }
 
   // **Edits.** The result has every edit, made in order, and is otherwise the same.
   claim if succeeds {

@@ -70,6 +70,7 @@ fn Spelling.word(self, table: Table) -> Text {
 // came before it, if any.
 pub fn find_spelling(table: Table, command: Size?, typed: [u8]) -> Spelling fails Problem {
   claim if succeeds { is_usable(table, command, result) }
+  claim if fails problem { problem.is_within(table.options.size, 0) }
 
   // **Abbreviations.** What's accepted is a full spelling, or the start of exactly one. So no slip
   // is ever corrected.
@@ -110,6 +111,7 @@ pub fn find_spelling(table: Table, command: Size?, typed: [u8]) -> Spelling fail
 // Finds the option for the letter at `at` in a bundle such as `-vq`.
 pub fn find_letter(table: Table, command: Size?, bundle: [u8], at: Size) -> Size fails Problem {
   require at < bundle.size
+  claim if fails problem { problem.is_within(table.options.size, 0) }
   claim if succeeds {
     result < table.options.size
       and table.options[result].letter == bundle[at]

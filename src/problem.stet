@@ -43,6 +43,12 @@ pub fn Problem.new(reason: Reason, message: Str, option: Size? = none) -> Proble
   Problem { reason, message: escaped(message), option }
 }
 
+// Whether C may index its own arrays with a problem's `option` and `argument`.
+pub spec fn Problem.is_within(self, option_count: Int, argument_count: Int) -> Bool {
+  (if @option is some(index) { index < option_count })
+    and (if @argument is some(at) { at < argument_count })
+}
+
 // Quotes outside bytes for a message.
 pub fn quoted(bytes: [u8]) -> Text { "'{escaped(bytes)}'" }
 

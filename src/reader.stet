@@ -33,6 +33,7 @@ spec fn Reader.reading(self) -> Reading {
 }
 
 pub fn read_line(table: Table, arguments: [[u8]]) -> Line fails Problem {
+  claim if fails problem { problem.is_within(table.options.size, arguments.size) }
   claim succeeds
     == (grammar.reading_of(table, arguments) is some(reading) and reading.waiting is none)
   claim if succeeds {
@@ -99,6 +100,7 @@ fn Reader.read(edit self, table: Table, argument: [u8]) fails Problem {
   spec before = old self
   spec is_open = before.waiting is none and not before.options_ended
 
+  claim if fails problem { problem.is_within(table.options.size, 0) }
   claim if succeeds { @is_sound_for(table) }
   claim grammar.after_argument(table, before.reading(), argument)
     == if succeeds { @reading() } else { none }

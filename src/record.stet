@@ -67,6 +67,7 @@ pub spec fn stand_for_value(settings: [Setting], option: Option, value: Value) -
 
 pub fn record_of(table: Table, take line: Line) -> Record fails Problem {
   proved require is_sound(table, line)
+  claim if fails problem { problem.is_within(table.options.size, 0) }
   claim if succeeds { is_valid(table, result) }
   claim if succeeds {
     result.command == (old line).command
@@ -228,6 +229,7 @@ fn settings_for(index: Size, option: Option, value: Value) -> List<Setting> {
 // ## Checks
 
 pub fn check_record(table: Table, record: Record) fails Problem {
+  claim if fails problem { problem.is_within(table.options.size, 0) }
   claim succeeds == is_valid(table, record)
 
   check_shape(table, record.command, record.values.size)

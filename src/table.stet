@@ -64,6 +64,9 @@ export fn Table.new(options: [Option], commands: [Text] = [], conflicts: [Confli
       and are_options(options, commands.size)
       and are_conflicts(conflicts, options.size))
 
+  claim if fails problem { problem.is_within(options.size, 0) }
+  claim terminates
+
   check_commands(commands)
   check_options(options, commands.size)
   if not conflicts.all(conflict => conflict.is_within(options.size)) {
