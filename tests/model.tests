@@ -1,19 +1,21 @@
 // Compares the parser with a slow, plain one that shares none of its code, on generated argument
-// lists. The proofs cover the lists that the library writes, and this covers those that people
-// type.
+// lists and tables. It was written apart from src/grammar.stet, so it checks that too.
 
 import /argot
-import /src/option { Bounds, Option, Value }
+import /src/option { Bounds, Kind, Option, Value }
 import /src/record { Record }
 import /src/table { Conflict, Table }
 import ./sample { flag, list, text }
 
-const commands: List<Text> = ["run", "work"]
+// What a caller passes to `Table.new`. The model reads this, and never the Table.
+data Declared { options: List<Option>, commands: List<Text>, conflicts: List<Conflict> }
 
-// The first two conflict.
-fn options() -> List<Option> {
-  digit = Bounds { min: -1, max: 9 }
-  [
+fn Declared.table(self) -> Table { Table(@options, @commands, @conflicts) }
+
+const digit = Bounds { min: -1, max: 9 }
+
+fn by_hand() -> Declared {
+  options: List<Option> = [
     Option { name: "verbose", letter: 'v', kind: :count(3), default_value: :number(1) },
     Option { ..flag("notify"), letter: 'n' },
     Option { name: "log", letter: 'l', kind: :text, default_value: text("x") },
@@ -29,10 +31,8 @@ fn options() -> List<Option> {
     Option { ..flag("join"), letter: 'j', commands: [1] },
     Option { ..flag("verify"), commands: [0, 1] },
   ]
-}
 
-fn model_table() -> Table {
-  Table(options(), commands, [Conflict { first: 0, second: 1 }])
+  Declared { options, commands: ["run", "work"], conflicts: [Conflict { first: 0, second: 1 }] }
 }
 
 // ## The model. Its functions return none to refuse.
@@ -49,9 +49,11 @@ fn off_value(option: Option) -> Value? {
 }
 
 // Returns the option that a long word means, and whether it's negated.
-fn meaning(word: Str, command: Size?) -> (Size, Bool)? {
+fn meaning(options: [Option], word: Str, command: Size?) -> (Size, Bool)? {
+  if word == "" { return none }
+
   var in_full = List<(Size, Bool)>(), begun = List<(Size, Bool)>(), is_a_name = false
-  for index, option in options() {
+  for index, option in options {
     for is_negated in [false, true] {
       full = if is_negated { "no-{option.name}" } else { option.name }
       if full == word { is_a_name = true }
@@ -65,7 +67,7 @@ fn meaning(word: Str, command: Size?) -> (Size, Bool)? {
 
   candidates = if is_a_name { in_full } else { begun }
   [only] = candidates else return none
-  if is_here(options()[only.0], command) { only } else { none }
+  if is_here(options[only.0], command) { only } else { none }
 }
 
 fn takes_value(option: Option) -> Bool { option.kind is not :flag and option.kind is not :count(_) }
@@ -94,8 +96,8 @@ fn mentioned(option: Option, so_far: Value?, given: Str?) -> Value? {
   }
 }
 
-fn model(arguments: [Str]) -> Record? {
-  all = options()
+fn model(declared: Declared, arguments: [Str]) -> Record? {
+  all = declared.options
   var given: List<Value?> = all.map(_ => none)
   var command: Size? = none, operands = List<List<u8>>(), at = 0
   while at < arguments.size {
@@ -108,7 +110,7 @@ fn model(arguments: [Str]) -> Record? {
 
     if argument.strip_prefix("--") is some(body) {
       (word, attached) = body.cut('=')
-      (index, is_negated) = try meaning(word, command)
+      (index, is_negated) = try meaning(all, word, command)
       var value = attached
       if is_negated {
         if value is not none { return none }
@@ -136,28 +138,32 @@ fn model(arguments: [Str]) -> Record? {
 
         given[index] = try mentioned(all[index], given[index], value)
       }
-    } else if command is none {
-      command = try commands.find_where(name => name == argument)
+    } else if command is none and not declared.commands.is_empty() {
+      command = try declared.commands.find_where(name => name == argument)
     } else {
       operands.push(copy argument.bytes)
     }
   }
 
   values = List.filled_by(all.size, i => given[i] else all[i].default_value)
-  if values[0] != all[0].default_value and values[1] != all[1].default_value { return none }
+  for conflict in declared.conflicts {
+    if [conflict.first, conflict.second].all(i => values[i] != all[i].default_value) { return none }
+  }
+
   Record { command, values, operands }
 }
 
 // ## The comparison
 
 // Returns whether the arguments were accepted.
-fn compare(table: Table, arguments: [Str]) -> Bool {
+fn compare(declared: Declared, table: Table, arguments: [Str]) -> Bool {
   parsed: Record? = argot.parse(table, arguments.map(argument => argument.bytes)) catch _ { none }
-  expect parsed == model(arguments)
+  expect parsed == model(declared, arguments)
 
   record = parsed else return false
   written = argot.write(table, record)
-  expect model(written.map(argument => argument.utf8() else panic("the words are ASCII"))) == record
+  expect model(declared, written.map(argument => argument.utf8() else panic("the words are ASCII")))
+    == record
   true
 }
 
@@ -172,37 +178,170 @@ const words: List<Text> = [
 type Pick = Int where 0 <= it < 36
 
 // Most random lists are refused, so a word is kept only while the list is still acceptable.
-test "the parser agrees with the model on long lists" (picks: List<Pick>) {
-  table = model_table()
+fn compare_growing(declared: Declared, candidates: [Text]) {
+  table = declared.table()
   var arguments = List<Str>()
-  for pick in picks {
-    arguments.push(words[pick])
-    if not compare(table, arguments) and not compare(table, arguments + ["1"]) {
+  for candidate in candidates {
+    arguments.push(candidate)
+    if not compare(declared, table, arguments) and not compare(declared, table, arguments + ["1"]) {
       _ = arguments.pop()
     }
   }
 }
 
+test "the parser agrees with the model on long lists" (picks: List<Pick>) {
+  compare_growing(by_hand(), picks.map(pick => words[pick]))
+}
+
 test "the parser agrees with the model on every pair of words" {
-  table = model_table()
+  declared = by_hand()
+  table = declared.table()
   for first in words {
     for second in words {
-      _ = compare(table, [first, second])
-      for command in commands { _ = compare(table, [command, first, second]) }
+      _ = compare(declared, table, [first, second])
+      for command in declared.commands { _ = compare(declared, table, [command, first, second]) }
+    }
+  }
+}
+
+fn compare_every_start(declared: Declared) {
+  table = declared.table()
+  for option in declared.options {
+    for full in ["--{option.name}x", "--no-{option.name}x"] {
+      for size in 2..=full.size {
+        for argument in [copy full[..size], "{full[..size]}=1"] {
+          _ = compare(declared, table, [argument])
+          for command in declared.commands { _ = compare(declared, table, [command, argument]) }
+        }
+      }
     }
   }
 }
 
 test "the parser agrees with the model on every start of every spelling" {
-  table = model_table()
-  for option in options() {
-    for full in ["--{option.name}x", "--no-{option.name}x"] {
-      for size in 3..=full.size {
-        for argument in [copy full[..size], "{full[..size]}=1"] {
-          _ = compare(table, [argument])
-          for command in commands { _ = compare(table, [command, argument]) }
-        }
-      }
+  compare_every_start(by_hand())
+}
+
+// ## Generated tables
+
+// There are few names, and they begin alike, so that they often compete for an abbreviation.
+type Name = a | ab | abc | abd | b | n | no | now
+type Letter = p | q | r
+
+type Shape =
+  | off
+  | on
+  | counter
+  | number
+  | no_number
+  | word
+  | no_word
+  | choice
+  | no_choice
+  | items
+  | no_items
+
+data Row { name: Name, letter: Letter?, shape: Shape, in_run: Bool, in_work: Bool }
+
+// Each index wraps around the options that there turn out to be.
+data Plan { rows: List<Row>, has_commands: Bool, conflicts: List<(u8, u8)> }
+
+fn kind_and_default(shape: Shape) -> (Kind, Value) {
+  match shape {
+    :off => (:flag, :flag(false))
+    :on => (:flag, :flag(true))
+    :counter => (:count(3), :number(1))
+    :number => (:number(digit), :number(1))
+    :no_number => (:number(digit), :unset)
+    :word => (:text, text("x"))
+    :no_word => (:text, :unset)
+    :choice => (:choice(["1", "x", ""]), :choice(1))
+    :no_choice => (:choice(["1", "xx"]), :unset)
+    :items => (:list, list(["x"]))
+    :no_items => (:list, list([]))
+  }
+}
+
+// A row is left out if it clashes with an earlier one.
+fn Plan.declared(self) -> Declared {
+  commands: List<Text> = if @has_commands { ["run", "work"] } else { [] }
+  var options = List<Option>()
+  for row in @rows {
+    (kind, default_value) = kind_and_default(row.shape)
+    var option = Option {
+      name: row.name.name,
+      letter: row.letter.map(letter => letter.name[0]),
+      kind,
+      default_value,
+    }
+
+    if @has_commands and row.in_run { option.commands.push(0) }
+    if @has_commands and row.in_work { option.commands.push(1) }
+    options.push(option)
+    _ = Table(options, commands) catch _ { _ = options.pop() }
+  }
+
+  var conflicts = List<Conflict>()
+  if not options.is_empty() {
+    for (first, second) in @conflicts.first_items(3) {
+      conflict = Conflict { first: Int(first) % options.size, second: Int(second) % options.size }
+      if conflict.first != conflict.second { conflicts.push(conflict) }
+    }
+  }
+
+  Declared { options, commands, conflicts }
+}
+
+const plain_words: List<Text> = ["run", "work", "1", "x", "-", "--", "-1", "", "10"]
+
+data Long { name: Name, is_negated: Bool, is_cut_short: Bool, value: u8? }
+
+type Typed = long(Long) | letters(Letter, Letter?) | letter_and_value(Letter, u8) | plain(u8)
+
+fn plain_word(pick: u8) -> Str { plain_words[Int(pick) % plain_words.size] }
+
+fn Typed.argument(self) -> Text {
+  match self {
+    :long(long) => {
+      full = if long.is_negated { "--no-{long.name.name}" } else { "--{long.name.name}" }
+      start = if long.is_cut_short { full[..full.size - 1] } else { full[..] }
+      if long.value is some(pick) { "{start}={plain_word(pick)}" } else { start }
+    }
+    :letters(first, none) => "-{first.name}"
+    :letters(first, some(second)) => "-{first.name}{second.name}"
+    :letter_and_value(letter, pick) => "-{letter.name}{plain_word(pick)}"
+    :plain(pick) => plain_word(pick)
+  }
+}
+
+test "the parser agrees with the model on any table and long lists" (
+  plan: Plan,
+  typed: List<Typed>,
+) {
+  declared = plan.declared()
+  compare_growing(declared, typed.map(one => one.argument()))
+  for command in declared.commands {
+    compare_growing(declared, [command] + typed.map(one => one.argument()))
+  }
+}
+
+test "the parser agrees with the model on any table and every start of a spelling" (plan: Plan) {
+  compare_every_start(plan.declared())
+}
+
+test "the parser agrees with the model on any table and every pair of options" (plan: Plan) {
+  declared = plan.declared()
+  table = declared.table()
+  mentions = declared.options.map(option => match option.default_value {
+    :flag(true) => "--no-{option.name}"
+    :flag(false) => "--{option.name}"
+    else => "--{option.name}={if option.kind is :count(_) | :number(_) { 2 } else { 1 }}"
+  })
+
+  for first in mentions {
+    for second in mentions {
+      _ = compare(declared, table, [first, second])
+      for command in declared.commands { _ = compare(declared, table, [command, first, second]) }
     }
   }
 }
