@@ -83,6 +83,8 @@ fn hex_digit(n: u8) -> Char {
 test quoted {
   ""             => "''"
   "café"         => "'café'"
+  "日本🙂"       => "'日本🙂'"
+  "\u{2028}"     => `'\xe2\x80\xa8'`
   "a\nb\tc"      => `'a\x0ab\x09c'`
   [0x1b, '[', 0] => `'\x1b[\x00'`
   [0xff, 0xc3]   => `'\xff\xc3'`

@@ -89,6 +89,12 @@ test slips {
 test likely_word {
   "verson", ["verbose", "version"]  => 1
   "vrebsoe", ["verbose", "version"] => 0
+  "colorss", ["colors", "colours"]  => 0
+  "colorss", ["colours", "colors"]  => 1
+  "vrbse", ["verbose"]              => 0
+  "verbose12", ["verbose"]          => 0
+  "xxterminated", ["unterminated"]  => 0
+  "xxxerminated", ["unterminated"]  => none
   "ver", ["verbose", "version"]     => none
   "jxbx", ["jobs"]                  => none
   "x", ["a", ""]                    => none

@@ -54,7 +54,7 @@ test "an option is refused before its subcommand, and after any other" {
   misplaced = Problem { reason: :misplaced_option, message, option: 1 }
   expect parse(["--timeout=1", "run"]) fails problem
     and problem == Problem { ..misplaced, argument: 0 }
-  expect parse(["--timeo=1", "run"]) fails Problem { reason: :misplaced_option, .. }
+  expect parse(["--timeo=1", "run"]) fails Problem { reason: :misplaced_option, option: 1, .. }
   expect parse(["status", each("--timeout=1", "-f")]) fails Problem {
     reason: :misplaced_option,
     ..,
@@ -68,7 +68,7 @@ test "an abbreviation competes with the whole table until there's a subcommand" 
 }
 
 test "options of one name aren't offered as a choice" {
-  expect parse(["--fo", "run"]) fails Problem { reason: :misplaced_option, .. }
+  expect parse(["--fo", "run"]) fails Problem { reason: :misplaced_option, option: 2, .. }
 }
 
 test "another subcommand's full name isn't an abbreviation" {

@@ -85,5 +85,7 @@ test "an edit of the wrong type is refused" {
     Edit.set(NewValue { option: jobs, value: :flag(true) }),
     Edit.append(NewItem { option: jobs, item: [] }),
   )
-  expect after([], [change]) fails Problem { reason: :bad_value, .. }
+  expect after([], [change]) fails problem
+    and problem.reason == :bad_value
+    and problem.option == jobs
 }

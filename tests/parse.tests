@@ -55,6 +55,13 @@ test "a problem says which argument and option it's about" {
     == Problem { reason: :unknown_option, message: "unknown option '--zebra'", argument: 0 }
 }
 
+test "a problem's argument is counted from the start of the list" {
+  before = List.filled(each(0..6), "a".bytes)
+  expect refusal(before + ["--jobs".bytes]).argument == before.size
+  expect refusal(before + ["--zebra".bytes, "--yak".bytes]).argument == before.size
+  expect refusal(before + ["-vj".bytes, "0".bytes, "b".bytes]).argument == before.size + 1
+}
+
 test "a value that its option doesn't allow is refused" {
   argument = each(
     "--jobs=0",
@@ -122,6 +129,7 @@ test "a negation turns off, zeroes, empties or unsets" {
 
 test "an option that always has a value has no negation" {
   expect refusal([each("--no-jobs", "--no-prefix", "--no-no-color")]).reason == :unknown_option
+  expect refusal(["--no-jobs"]).option == index_of("jobs")
 }
 
 test "a negation takes no value" {
@@ -223,10 +231,16 @@ test suggestion {
   "--log-level=inof" => "info"
   "-quiet"           => "--quiet"
   "-offset=3"        => "--offset"
+  "-qiuet"           => "--quiet"
   "-V"               => "-v"
   "--zebra"          => none
   "--log-level="     => none
   "-z"               => none
+}
+
+test "a suggestion may be for any option in a large table" {
+  many = Table(List.filled_by(100, i => flag("option-{i}")) + [flag("zebra")])
+  expect argot.parse(many, ["--zerba"]) fails Problem { suggestion: "--zebra", .. }
 }
 
 test "a slip is refused, and the message has the suggestion" {

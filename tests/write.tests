@@ -74,6 +74,10 @@ test "a value that its option doesn't allow is refused" {
     and problem.option == index_of(name)
 }
 
+test "the refusal says what the option needs" {
+  expect write_with("quiet", :unset) fails Problem { message: "--quiet needs to be on or off", .. }
+}
+
 test "a conflict, or an operand that would be cut short, is refused" {
   expect write_with("quiet", :flag(true)) fails Problem { reason: :conflict, .. }
   expect argot.write(batch_table(), Record {

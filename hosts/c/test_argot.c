@@ -30,7 +30,7 @@ static const argot_Option options[] = {
   [TAG] = {.name = ARGOT_NAME("tag"), .kind = ARGOT_KIND_LIST, .default_value = ARGOT_EMPTY_LIST},
 };
 
-static const argot_Conflict conflicts[] = {{.first = VERBOSE, .second = QUIET}};
+static const argot_Conflict conflicts[] = {{.first = VERBOSE, .second = QUIET}, {.first = QUIET, .second = TAG}};
 
 static argot_RecordOrProblem parse(const argot_Table *table, char *const argv[]) {
   int argc = 0;
@@ -73,6 +73,10 @@ static void test_problem(const argot_Table *table) {
 
   problem = refused(PARSE(table, "--quiet", "-v"));
   EXPECT(problem.reason == argot_Reason_conflict && !problem.argument.is_some);
+  argot_drop_Problem(&problem);
+
+  problem = refused(PARSE(table, "--quiet", "--tag=a"));
+  EXPECT(problem.reason == argot_Reason_conflict && problem.option.value == TAG);
   argot_drop_Problem(&problem);
 }
 
