@@ -39,10 +39,7 @@ pub proof fn fits_exactly_one(
       and (is_in_full(table, spelling, typed) or fits_only(table, command, spelling, typed))
   }
 
-  if spelling_of(table, command, typed) is none {
-    prove reading_of(table, arguments[..at + 1]) is none
-    stays_refused(table, arguments, at + 1)
-  }
+  if spelling_of(table, command, typed) is none { stays_refused(table, arguments, at + 1) }
 }
 
 // The parser never guesses between two options.
@@ -87,16 +84,13 @@ pub proof fn is_as_good_as_in_full(
   spec word = word_of(table.options[spelling.option], spelling.is_negated)
   prove not word.has('=') and word.size > 0
   prove long[at][2..].cut('=').0 == word and long[at][2..].cut('=').1 == short[at][2..].cut('=').1
-  prove is_whole_name(table, word) and means(table, command, word, spelling)
   prove spelling_of(table, command, typed) == spelling
-  prove spelling_of(table, command, word) == spelling
   prove every before: Reading {
     if before.command == command {
       after_long(table, before, long[at][2..]) == after_long(table, before, short[at][2..])
     }
   }
 
-  prove reading_of(table, long[..at + 1]) == reading_of(table, short[..at + 1])
   reads_on_alike(table, short, long, at + 1)
 }
 
@@ -107,10 +101,7 @@ proof fn reads_on_alike(table: Table, a: [[u8]], b: [[u8]], count: Int) {
   claim reading_of(table, a) == reading_of(table, b)
   decreases a.size - count
 
-  if count < a.size {
-    prove a[count] == b[count]
-    reads_on_alike(table, a, b, count + 1)
-  }
+  if count < a.size { reads_on_alike(table, a, b, count + 1) }
 }
 
 // The laws above do apply to what people type. This says so without the grammar: an argument with

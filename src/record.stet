@@ -91,17 +91,6 @@ pub fn record_of(table: Table, take line: Line) -> Record fails Problem {
   var values = List<Value>()
   for index, option in table.options {
     invariant values.size == index
-    invariant every i, value in values {
-      come_to(table.options[i], settings_of(line.settings, i), value)
-    }
-
-    invariant every record: Record {
-      if are_values_of(table, line.settings, record.values) { values == record.values[..index] }
-    }
-
-    invariant every record: Record {
-      if stands_for(table, line, record) { values == record.values[..index] }
-    }
 
     value = value_after(option, groups[index]) else {
       message = "--{option.name} is given too many times, since it needs {option.wanted()}"
