@@ -2,7 +2,7 @@
 A library for C programs that parses argument lists into typed records, and writes records back as short argument lists, so that a program can relaunch itself with changes. Starting the process is left to the caller.
 
 ## Build and try it
-    stet build --lib c argot.stet -o dist/c
+    stet release --lib c argot.stet -o dist/c
     cc -Iinclude -Idist/c hosts/c/batch.c dist/c/libargot.a -pthread -o dist/batch
     dist/batch -v run -j2 --suf '' -t -x -- a -b
 
@@ -10,6 +10,8 @@ hosts/c/batch.c is a small batch runner. That command starts two workers, and pr
 
     starting: work --verbose=1 --suffix= --tag=-x a
     starting: work --verbose=1 --shard=1 --suffix= --tag=-x -- -b
+
+`stet release` proves the claims and runs the tests, which takes a minute or two the first time. While you edit, `stet build` takes the same arguments and is quicker, since it skips those. So its header lists every claim as "not proved", which only means that this build didn't try. test/hosts.sh leaves such a build in dist/c.
 
 ## Call it
 This program prints the arguments for running itself again with `--jobs` doubled, so `-j4 --color` gives `--jobs=8`. It builds as batch.c does.

@@ -1,6 +1,9 @@
 // Include this in place of the generated argot.h. It adds macros for writing a table as a static
 // array, and conversions between the library's sized strings and C's argv.
 //
+// argot.h lists each call's claims. It says "not proved" if it came from `stet build`, which doesn't
+// try them, and "proved" if it came from `stet release`. README.md says what they cover.
+//
 // Like the library, these functions abort if memory runs out.
 #ifndef ARGOT_MAIN_H
 #define ARGOT_MAIN_H
