@@ -25,6 +25,7 @@
 - As with getopt, `-l=a` gives the value `=a`, and `-5` is a letter and not an operand.
 - Negations count as spellings, so `--no` is ambiguous between `--notify` and `--no-color`, and it means `--no-color` if that's the only spelling that it fits. `--no-NAME` for an option that has no negation is refused, even if it's the start of another's.
 - Before the subcommand, an abbreviation competes with every option in the table. After it, it competes with the global options and that subcommand's. The full name of another subcommand's option is refused, and never taken for an abbreviation.
+- An empty name, as in `--=x`, abbreviates nothing, even if the table has only one option.
 - A word after `--` is an operand, even if it's a subcommand's name.
 - A table is refused if a name is empty, begins with a dash, or has `=` or a zero byte. An option's name can't begin with `no-` either: declare `cache` with a default of on, to get `--no-cache`.
 - A name may have control characters. A message shows them as `\xNN`, but a problem's `suggestion` has them as they are.

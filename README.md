@@ -80,15 +80,36 @@ include/argot_main.h has the macros, and the generated dist/c/argot.h describes 
 - Two options in a conflict can't both differ from their defaults.
 
 ## What's proved
-For every table that `argot_Table_new` accepts:
+**Tables.** `argot_Table_new` keeps every option, subcommand and conflict that it's given, in order. It accepts exactly the tables that meet the rules at the top of src/table.stet. The rest holds for every table that it accepts.
+
+**Writing.**
 - A written argument list parses back to the same record, even when values are empty or begin with a dash.
 - A written list has nothing for an option that has its default, and has no zero byte that would cut an argument short.
-- A parsed record has a value of the declared type and range for every option, has no conflict, and can be written. A record is refused for writing only if a value or an operand isn't allowed, options conflict, an option is set outside its subcommands, or it doesn't match the table.
-- The lookup of a long option accepts only a full spelling, or an abbreviation that fits exactly one option. Letters and subcommands are looked up exactly.
+- A record is refused only if a value isn't of its declared type and range, a value or an operand has a zero byte, options conflict, an option is set outside its subcommands, or it doesn't match the table.
+
+**Parsing.**
+- `argot_parse` accepts a list only if each long option in it is a full spelling, or an abbreviation that fits exactly one of the spellings that it competes with (NOTES.md). Spelling such an abbreviation out gives the same record.
+- It accepts exactly the lists that src/grammar.stet and src/meaning.stet describe, and returns the record that they describe. That covers bundles, values in the next argument, `--`, negations, repeats and conflicts. Letters, subcommands and choices have to be exact.
+- A parsed record has a value of the declared type and range for every option, has no conflict, and can be written.
 - A parse that looks for a suggestion ends in a refusal, so none is ever applied.
-- No call panics, apart from the aborts that are listed above.
+
+**Editing.**
+- An edited record has every edit, made in order, as src/outcome.stet describes, and can be written.
+- An option keeps its value unless an edit names it or changes to a subcommand that doesn't have it. The operands stay unless an edit replaces them.
+- Edits are refused only if one names an option that isn't in the table or appends to what isn't a list, or if the record couldn't be written before them or after them.
+
+**Every call.**
+- A problem's message has no line ending, other control character or change of text direction, whatever was typed and whatever the table's names are. That doesn't cover its `suggestion` field, which has the table's word as it is.
+- A problem's `option` is an index into the options, and its `argument` is one into the list that was parsed.
+- Each call ends, and none panics, apart from the aborts that are listed above. Nothing is proved about how long it takes.
+
+The proofs are about the Stet source. They stop at the generated C interface, and assume that the caller passes true sizes and frees each value once.
+
+## What's checked on every call
+The values that C passes in are tested for bad tags, negative indexes and names that aren't UTF-8, and a bad one aborts. A message is also tested again for unsafe characters, though that's proved never to fail.
 
 ## What's only tested
-- What a list means when a person typed it: bundles, repeats, values in the next argument, and that a unique abbreviation is accepted. That's compared with a plain model, which also checks that the parser uses each lookup's answer.
-- Which tables are accepted, that a value within its option's range is allowed, which options belong to a subcommand or have a negation, what each edit does, the messages, and which spelling is suggested.
-- The C header and callers. test/hosts.sh runs them, under Valgrind if it's installed, and also parses 200,000 arguments against 1,000 options, which takes a second or two if every one is abbreviated.
+- That the grammar, and the descriptions of tables and edits, say what this page and NOTES.md say. There are examples of each. The parser is also compared with a separate plain model, on generated lists and tables.
+- Which reason, option and argument a problem names, the wording of its message, and which spelling is suggested.
+- include/argot_main.h and the C callers. test/hosts.sh runs them, under Valgrind if it's installed, and also parses 200,000 arguments against 1,000 options, which takes a second or two if every one is abbreviated.
+- This page's build commands and its C example, by slow/readme.sh, which has to be run by hand.

@@ -1,5 +1,5 @@
 // For proofs, the plain way to spell a Line. The writer is proved to spell it so, and the reader to
-// get the same Line back. The reader accepts much else, which isn't described here.
+// get the same Line back. The reader accepts much else, which grammar.stet describes.
 
 import ./line { Change, Line, Setting }
 import ./option { Option, can_be_passed }
