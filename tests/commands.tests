@@ -71,6 +71,32 @@ test "options of one name aren't offered as a choice" {
   expect parse(["--fo", "run"]) fails Problem { reason: :misplaced_option, option: 2, .. }
 }
 
+test "a name that several subcommands have is sent to each of them" {
+  message = "--force has to follow the subcommand 'run' or 'work'"
+  expect parse([each("--force", "--fo"), "work"]) fails problem
+    and problem == Problem { reason: :misplaced_option, message, argument: 0 }
+}
+
+// `jobs` lists its subcommand twice, which a table may do.
+fn with_shared_letter() -> Table {
+  options = [
+    Option { name: "jobs", letter: 'j', kind: :text, default_value: text("1"), commands: [0, 0] },
+    Option { ..flag("join"), letter: 'j', commands: [work] },
+  ]
+  Table(options, ["run", "work"])
+}
+
+test "a letter that several subcommands have isn't taken for the first one's" {
+  message = "-j has to follow the subcommand 'run' or 'work'"
+  expect argot.parse(with_shared_letter(), ["-j", "work"]) fails problem
+    and problem == Problem { reason: :misplaced_option, message, argument: 0 }
+}
+
+test "a negation isn't sent to a subcommand that would refuse it too" {
+  expect argot.parse(with_shared_letter(), ["--no-jobs", "run"]) fails problem
+    and problem.reason == :unknown_option
+}
+
 test "another subcommand's full name isn't an abbreviation" {
   expect parse(["run", "--time", "1"]) fails Problem { reason: :misplaced_option, .. }
 }
