@@ -3,6 +3,7 @@
 
 import /argot
 import /src/option { Bounds, Kind, Option, Value }
+import /src/problem { Problem }
 import /src/record { Record }
 import /src/table { Conflict, Table }
 import ./sample { flag, list, text }
@@ -342,6 +343,52 @@ test "the parser agrees with the model on any table and every pair of options" (
     for second in mentions {
       _ = compare(declared, table, [first, second])
       for command in declared.commands { _ = compare(declared, table, [command, first, second]) }
+    }
+  }
+}
+
+// ## What a refusal tells the user
+
+// The option that one argument would name after this subcommand, going by the model.
+fn option_meant(options: [Option], argument: Str, command: Size) -> Size? {
+  if argument.strip_prefix("--") is some(word) { return (try meaning(options, word, command)).0 }
+  options.find_where(option => option.letter == argument[1] and is_here(option, command))
+}
+
+// An option's letter, and every start of its name and of its negation.
+fn ways_to_type(option: Option) -> List<Text> {
+  var ways = List<Text>()
+  if option.letter is some(letter) { ways.push("-{Char(letter)}") }
+  for full in ["--{option.name}", "--no-{option.name}"] {
+    for size in 3..=full.size { ways.push(full[..size]) }
+  }
+
+  ways
+}
+
+fn problem_with(table: Table, arguments: [Str]) -> Problem? {
+  _ = argot.parse(table, arguments.map(argument => argument.bytes)) catch problem { return problem }
+  none
+}
+
+test "a misplaced option is sent to just the subcommands that know it" (plan: Plan) {
+  options = Plan { ..plan, has_commands: true }.declared().options
+  commands: List<Text> = ["run", "work", "status"]
+  table = Table(options, commands)
+  for argument in options.flat_map(option => ways_to_type(option)) {
+    for problem in [problem_with(table, [argument]), problem_with(table, ["status", argument])] {
+      some(refusal) = problem else continue
+      if refusal.reason != :misplaced_option { continue }
+
+      var meant = List<Size>()
+      for command, name in commands {
+        found = option_meant(options, argument, command)
+        expect refusal.message.count("'{name}'") == if found is none { 0 } else { 1 }
+        if found is some(index) { meant.push_unique(index) }
+      }
+
+      expect not meant.is_empty()
+      expect refusal.option == if meant.size == 1 { meant.first() } else { none }
     }
   }
 }
