@@ -96,8 +96,15 @@ pub fn find_spelling(table: Table, command: Size?, typed: [u8]) -> Spelling fail
   name = if is_negated { typed[3..] } else { typed }
 
   // A full name is never an abbreviation. Otherwise `--no-log` could switch off `--log-level`.
-  index = find_option(table, command, option => option.name.bytes == name)
-    else return expand(table, command, typed)
+  found =
+    table.options.find_where(option => option.name.bytes == name and option.belongs_to(command))
+  index = found else {
+    if table.options.any(option => option.name.bytes == name) {
+      fail misplaced_spelling(table, command, typed)
+    }
+
+    return expand(table, command, typed)
+  }
 
   option = table.options[index]
   if is_negated and option.negation() is none {
@@ -123,8 +130,8 @@ pub fn find_letter(table: Table, command: Size?, bundle: [u8], at: Size) -> Size
   }
 
   letter = bundle[at]
-  find_option(table, command, option => option.letter == letter)
-    else fail unknown_letter(table, command, bundle, at)
+  table.options.find_where(option => option.letter == letter and option.belongs_to(command))
+    else fail misplaced_letter(table, letter) else unknown_letter(table, command, bundle, at)
 }
 
 // A subcommand has to be given in full, since it decides what the program does.
@@ -138,17 +145,6 @@ pub fn find_command(table: Table, typed: [u8]) -> Size fails Problem {
   }
 
   table.commands.find_where(name => name.bytes == typed) else fail unknown_command(table, typed)
-}
-
-// Fails if the only options that match belong to other subcommands.
-fn find_option(table: Table, command: Size?, matches: pure fn(Option) -> Bool) -> Size?
-    fails Problem {
-  found = table.options.find_where(option => matches(option) and option.belongs_to(command))
-  if found is none and table.options.find_where(option => matches(option)) is some(elsewhere) {
-    fail misplaced_option(table, elsewhere)
-  }
-
-  found
 }
 
 // Finds the only spelling that begins with an abbreviation.
@@ -174,9 +170,12 @@ fn expand(table: Table, command: Size?, typed: [u8]) -> Spelling fails Problem {
     fail ambiguous_option(table, typed, fitting)
   }
 
-  index = fitting[0].option
-  if not table.options[index].belongs_to(command) { fail misplaced_option(table, index) }
-  fitting[0]
+  spelling = fitting[0]
+  if not table.options[spelling.option].belongs_to(command) {
+    fail misplaced_option(table, "--{spelling.word(table)}", [spelling.option])
+  }
+
+  spelling
 }
 
 // The spellings that begin with `start`, of those that a user might have in mind. Until there's a
@@ -263,19 +262,41 @@ fn ambiguous_option(table: Table, typed: [u8], fitting: [Spelling]) -> Problem {
 
   // Several subcommands may each have an option of one name. What's missing then is the subcommand.
   words = Set.of(fitting.map(spelling => "--{spelling.word(table)}")).keys()
-  if words.size == 1 and fitting.first() is some(spelling) {
-    return misplaced_option(table, spelling.option)
+  if words is [word] {
+    return misplaced_option(table, word, fitting.map(spelling => spelling.option))
   }
 
   message = "{quoted(concat(["--", typed]))} could be {words.join(" or ")}"
   Problem(:ambiguous_option, message)
 }
 
-pub fn misplaced_option(table: Table, index: Size) -> Problem {
-  proved require index < table.options.size
+// Refuses a whole name, or that after `no-`, when no option here has that name.
+fn misplaced_spelling(table: Table, command: Size?, typed: [u8]) -> Problem {
+  owners = spellings(table, none, typed).filter(spelling => spelling.word(table).bytes == typed)
+  first = owners.first() else return unknown_option(table, command, typed)
+  misplaced_option(table, "--{first.word(table)}", owners.map(spelling => spelling.option))
+}
 
-  option = table.options[index]
-  commands = option.commands.map(command => quoted(table.commands[command]))
-  message = "--{option.name} has to follow the subcommand {commands.join(" or ")}"
-  Problem(:misplaced_option, message, option: index)
+// Returns none if no subcommand has this letter either.
+fn misplaced_letter(table: Table, letter: u8) -> Problem? {
+  var owners = List<Size>()
+  for index, option in table.options {
+    if option.letter == letter { owners.push(index) }
+  }
+
+  if owners.is_empty() { none } else { misplaced_option(table, "-{Char(letter)}", owners) }
+}
+
+// `owners` has each option that `word` could mean, since several subcommands may have one of that
+// name or letter. There's then no telling which was meant, so the problem names none of them.
+pub fn misplaced_option(table: Table, word: Str, owners: [Size]) -> Problem {
+  proved require every index in owners { index < table.options.size }
+
+  var commands = List<Text>()
+  for command, name in table.commands {
+    if owners.any(index => table.options[index].belongs_to(command)) { commands.push(quoted(name)) }
+  }
+
+  message = "{word} has to follow the subcommand {commands.join(" or ")}"
+  Problem(:misplaced_option, message, option: if owners is [only] { only } else { none })
 }

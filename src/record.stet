@@ -248,7 +248,7 @@ fn check_value(table: Table, command: Size?, index: Size, value: Value) fails Pr
   }
 
   if value != option.default_value and not option.belongs_to(command) {
-    fail lookup.misplaced_option(table, index)
+    fail lookup.misplaced_option(table, "--{option.name}", [index])
   }
 }
 

@@ -68,7 +68,7 @@ test "an abbreviation competes with the whole table until there's a subcommand" 
 }
 
 test "options of one name aren't offered as a choice" {
-  expect parse(["--fo", "run"]) fails Problem { reason: :misplaced_option, option: 2, .. }
+  expect parse(["--fo", "run"]) fails Problem { reason: :misplaced_option, option: none, .. }
 }
 
 test "a name that several subcommands have is sent to each of them" {

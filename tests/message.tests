@@ -28,7 +28,8 @@ test message {
   ["--a"]       => `'--a' could be --a\x0ab or --a\x1bc`
   ["-cc"]       => `--a\x1bc is given too many times, since it needs a count from 0 to 1`
   ["-c", "-ay"] => `--a\x1bc can't be used with --a\x0ab`
-  ["-f"]        => `--f\xe2\x80\xae has to follow the subcommand 'run\x09'`
+  ["-f"]        => `-f has to follow the subcommand 'run\x09'`
+  ["--f"]       => `--f\xe2\x80\xae has to follow the subcommand 'run\x09'`
   ["-mon"]      => `--m\xc2\x9b needs one of 'on\x0d', not 'on' (did you mean 'on\x0d'?)`
 }
 
