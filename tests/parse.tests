@@ -205,6 +205,14 @@ test "options that conflict are refused in either order" {
   }
 }
 
+test "a conflict with a negation names the negation" {
+  color = Option { name: "color", kind: :flag, default_value: :flag(true) }
+  two = Table([color, flag("json")], [], [Conflict { first: 0, second: 1 }])
+  expect argot.parse(two, ["--color", "--json"]) succeeds
+  expect argot.parse(two, ["--no-color", "--json"]) fails problem
+    and problem.message == "--json can't be used with --no-color"
+}
+
 test "each of several conflicts is refused, and they don't chain" {
   conflicts = [Conflict { first: 0, second: 1 }, Conflict { first: 2, second: 1 }]
   three = Table([flag("a"), flag("b"), flag("c")], [], conflicts)
