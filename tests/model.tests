@@ -392,3 +392,32 @@ test "a misplaced option is sent to just the subcommands that know it" (plan: Pl
     }
   }
 }
+
+// Each way to give an option in full that takes it off its default.
+fn ways_to_change(table: Table, index: Size) -> List<Text> {
+  option = table.options[index]
+  ways: List<Text> = [
+    "--{option.name}",
+    "--no-{option.name}",
+    "--{option.name}=1",
+    "--{option.name}=2",
+  ]
+  ways.filter(way => {
+    record = argot.parse(table, [way.bytes]) catch _ { return false }
+    record.values[index] != option.default_value
+  })
+}
+
+test "a conflict's message names the two spellings that were typed" (plan: Plan) {
+  options = Plan { ..plan, has_commands: false }.declared().options
+  for second in 1..options.size {
+    first = second - 1
+    table = Table(options, [], [Conflict { first, second }])
+    for one in ways_to_change(table, first) {
+      for other in ways_to_change(table, second) {
+        expect problem_with(table, [one, other])?.message
+          == "{other.cut('=').0} can't be used with {one.cut('=').0}"
+      }
+    }
+  }
+}
