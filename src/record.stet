@@ -261,8 +261,14 @@ fn check_conflicts(table: Table, values: [Value]) fails Problem {
     second = table.options[conflict.second]
     if values[conflict.first] != first.default_value
         and values[conflict.second] != second.default_value {
-      message = "--{second.name} can't be used with --{first.name}"
-      fail Problem(:conflict, message, option: conflict.second)
+      one = spelling_for(first, values[conflict.first])
+      other = spelling_for(second, values[conflict.second])
+      fail Problem(:conflict, "{other} can't be used with {one}", option: conflict.second)
     }
   }
+}
+
+// The spelling that gives an option this value.
+fn spelling_for(option: Option, value: Value) -> Text {
+  if option.negation() == value { "--no-{option.name}" } else { "--{option.name}" }
 }
