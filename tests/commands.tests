@@ -106,3 +106,12 @@ test "a subcommand is suggested, and only its own options are" {
   expect parse(["run", "--froce"]) fails Problem { suggestion: "--force", .. }
   expect parse(["status", each("--froce", "-F")]) fails Problem { suggestion: none, .. }
 }
+
+test "a name that several subcommands have is suggested like any other" {
+  dry_run = flag("dry-run")
+  twice = Table(
+    [Option { ..dry_run, commands: [0] }, Option { ..dry_run, commands: [1] }],
+    ["run", "work"],
+  )
+  expect argot.parse(twice, ["-dry", "run"]) fails Problem { suggestion: "--dry-run", .. }
+}
