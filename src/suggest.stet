@@ -21,6 +21,12 @@ pub fn with_suggestion(take problem: Problem, suggestion: Str) -> Problem {
 
 // That's the only word that begins with what was typed, or else one that's a slip or two away.
 fn likely_word(typed: [u8], words: [Text]) -> Size? {
+  claim every word in words {
+    if not typed.is_empty() and is_only_completion(word, typed, words) {
+      result is some(index) and words[index] == word
+    }
+  }
+
   if typed.is_empty() { return none }
   if words.count(word => word.bytes.starts_with(typed)) == 1 {
     return words.find_where(word => word.bytes.starts_with(typed))
@@ -28,6 +34,12 @@ fn likely_word(typed: [u8], words: [Text]) -> Size? {
 
   index = try words.find_min_by(word => near_slips(typed, word) else max_slips + 1)
   if near_slips(typed, words[index]) is none { none } else { index }
+}
+
+// A word may be listed more than once, since several subcommands may each have an option of one
+// name.
+spec fn is_only_completion(word: Text, typed: [u8], words: [Text]) -> Bool {
+  every other in words { other.bytes.starts_with(typed) == (other == word) }
 }
 
 // With more slips than this, a suggestion is more likely to mislead than to help.
