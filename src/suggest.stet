@@ -28,8 +28,9 @@ fn likely_word(typed: [u8], words: [Text]) -> Size? {
   }
 
   if typed.is_empty() { return none }
-  if words.count(word => word.bytes.starts_with(typed)) == 1 {
-    return words.find_where(word => word.bytes.starts_with(typed))
+  if words.find_where(word => word.bytes.starts_with(typed)) is some(first)
+      and words.all(word => word == words[first] or not word.bytes.starts_with(typed)) {
+    return first
   }
 
   index = try words.find_min_by(word => near_slips(typed, word) else max_slips + 1)
