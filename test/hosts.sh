@@ -68,3 +68,16 @@ expect_batch <<'END'
 exit 2
 usage: batch [-v | -q] run [-j JOBS] [-s SUFFIX] [-t TAG]... FILE...
 END
+
+# A batch whose output is lost has failed, and says so.
+expect_lost_output() {
+  status=0
+  dist/batch run -j2 a b c 2>dist/batch.err || status=$?
+  if [ "$status" != 1 ] || ! grep -q "^batch: can't write the output: " dist/batch.err; then
+    echo "FAILED: batch exited with $status when its output was $1" >&2
+    exit 1
+  fi
+}
+
+expect_lost_output closed >&-
+if [ -c /dev/full ]; then expect_lost_output "on a full disk" >/dev/full; fi
