@@ -52,7 +52,12 @@ static int work(const argot_Record *record) {
            SIZED(values[SUFFIX].text));
     for (size_t t = 0; t < values[TAG].list.size; t++) printf(" [%.*s]", SIZED(values[TAG].list.data[t]));
     putchar('\n');
-    fflush(stdout);  // The workers share this output, so each writes whole lines.
+
+    // The workers share this output, so each line is sent at once. Lines over 4 KB may still mix.
+    if (fflush(stdout) != 0 || ferror(stdout)) {
+      perror("batch: can't write the output");
+      return EXIT_FAILURE;
+    }
   }
 
   return EXIT_SUCCESS;
