@@ -81,3 +81,9 @@ expect_lost_output() {
 
 expect_lost_output closed >&-
 if [ -c /dev/full ]; then expect_lost_output "on a full disk" >/dev/full; fi
+
+# A supervisor that ignores SIGCHLD passes that on to what it starts. Of the shells, bash can do so.
+if command -v bash >/dev/null && ! bash -c "trap '' CHLD; exec dist/batch run -j2 a b" >/dev/null; then
+  echo "FAILED: batch failed when it was started with SIGCHLD ignored" >&2
+  exit 1
+fi
