@@ -1,6 +1,7 @@
 // A small batch runner. `batch run` divides its files among some workers, and starts each one as
 // `batch work`, with nearly the options that it was given itself. A worker only says what it got.
 #include <inttypes.h>
+#include <signal.h>
 #include <spawn.h>
 #include <stdio.h>
 #include <sys/wait.h>
@@ -106,6 +107,8 @@ static bool start(char *const argv[], bool is_verbose, pid_t *worker) {
 static int run(const char *program, const argot_Table *table, const argot_Record *record) {
   size_t count = (size_t)record->values.data[JOBS].number;
   if (count > record->operands.size) count = record->operands.size;
+
+  signal(SIGCHLD, SIG_DFL);  // If whoever started us ignores it, waitpid would get no status.
 
   pid_t workers[MAX_JOBS];
   size_t started = 0;
