@@ -58,6 +58,7 @@
 #define ARGOT_APPEND(option, string) {.kind = argot_Edit_append, .append = {(option), argot_lend(string)}}
 #define ARGOT_SET_OPERANDS(items, count) {.kind = argot_Edit_set_operands, .set_operands = {(items), (count), 0}}
 #define ARGOT_SET_COMMAND(command) {.kind = argot_Edit_set_command, .set_command = {true, (command)}}
+#define ARGOT_CLEAR_COMMAND {.kind = argot_Edit_set_command, .set_command = {false, 0}}
 
 // ---- Conversions ----
 

@@ -113,6 +113,15 @@ static void test_edit_and_write(const argot_Table *table) {
   argot_drop_Record(&changed);
 }
 
+static void test_clear_command(const argot_Table *table) {
+  argot_Record record = accepted(PARSE(table, "-v", "run", "--jobs=8", "work"));
+  argot_Edit edits[] = {ARGOT_CLEAR_COMMAND};
+  argot_Record changed = accepted(argot_edited(table, &record, (argot_EditSlice)ARGOT_ALL(edits)));
+  expect_written(table, &changed, (char *[]){"test", "--verbose=1", "--", "work", NULL});
+  argot_drop_Record(&changed);
+  argot_drop_Record(&record);
+}
+
 static void test_edit_in_place(const argot_Table *table) {
   argot_Record record = accepted(PARSE(table, "run", "--jobs=8"));
   record.values.data[JOBS].number = 1;
@@ -143,6 +152,7 @@ int main(void) {
   test_values(&made.ok);
   test_problem(&made.ok);
   test_edit_and_write(&made.ok);
+  test_clear_command(&made.ok);
   test_edit_in_place(&made.ok);
   test_bad_table();
 
