@@ -62,7 +62,8 @@ int main(int argc, char *argv[]) {
 include/argot_main.h has the macros, and the generated dist/c/argot.h describes each type and call.
 - A record has the subcommand, the operands, and one value for each option in the table's order. Its strings have a size, and no zero byte at the end.
 - A problem has a reason, a message and sometimes a suggestion. It says which option and argument it's about, where there is one.
-- Drop each `ok` or `failed` once. Change a record's strings and lists with `argot_edited`. Its numbers, flags and choices may also be assigned in place.
+- Drop each `ok` or `failed` once. Change a record's strings and lists with `argot_edited`. Its numbers, flags and choices may also be assigned in place, as whole values: `record.values.data[JOBS] = (argot_Value)ARGOT_NUMBER(4)`.
+- If an option's default is unset, test its value's `kind` before you read it. An unset value's `.number` or `.choice` means nothing, and assigning only that leaves the option unset.
 - A call aborts if memory runs out, or if C passes a value that its type can't hold, such as a negative index or a name that isn't UTF-8.
 
 ## What it accepts

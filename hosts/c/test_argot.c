@@ -14,7 +14,7 @@ enum { RUN, WORK };
 
 static const argot_Text commands[] = {[RUN] = ARGOT_NAME("run"), [WORK] = ARGOT_NAME("work")};
 
-enum { VERBOSE, QUIET, JOBS, LOG, PREFIX, MODE, ENV, TAG };
+enum { VERBOSE, QUIET, JOBS, LOG, PREFIX, MODE, ENV, TAG, LIMIT };
 
 static const argot_Option options[] = {
   [VERBOSE] = {.name = ARGOT_NAME("verbose"), .letter = ARGOT_LETTER('v'), .kind = ARGOT_KIND_COUNT(3),
@@ -28,6 +28,7 @@ static const argot_Option options[] = {
             .default_value = ARGOT_CHOICE(0)},
   [ENV] = {.name = ARGOT_NAME("env"), .kind = ARGOT_KIND_LIST, .default_value = ARGOT_LIST(ARGOT_BYTES("LANG=C"))},
   [TAG] = {.name = ARGOT_NAME("tag"), .kind = ARGOT_KIND_LIST, .default_value = ARGOT_EMPTY_LIST},
+  [LIMIT] = {.name = ARGOT_NAME("limit"), .kind = ARGOT_KIND_NUMBER(0, 9), .default_value = ARGOT_UNSET},
 };
 
 static const argot_Conflict conflicts[] = {{.first = VERBOSE, .second = QUIET}, {.first = QUIET, .second = TAG}};
@@ -126,6 +127,10 @@ static void test_edit_in_place(const argot_Table *table) {
   argot_Record record = accepted(PARSE(table, "run", "--jobs=8"));
   record.values.data[JOBS].number = 1;
   expect_written(table, &record, (char *[]){"test", "run", NULL});
+
+  // An unset value needs its kind assigned too, as README.md says.
+  record.values.data[LIMIT] = (argot_Value)ARGOT_NUMBER(5);
+  expect_written(table, &record, (char *[]){"test", "run", "--limit=5", NULL});
 
   record.values.data[JOBS].number = 65;
   argot_U8ListListOrProblem written = argot_write(table, &record);
