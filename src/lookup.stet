@@ -70,6 +70,7 @@ fn Spelling.word(self, table: Table) -> Text {
 // came before it, if any.
 pub fn find_spelling(table: Table, command: Size?, typed: [u8]) -> Spelling fails Problem {
   claim if succeeds { is_usable(table, command, result) }
+  claim if succeeds { suggest.is_unused() }
   claim if fails problem { problem.is_within(table.options.size, 0) }
 
   // **Abbreviations.** What's accepted is a full spelling, or the start of exactly one. So no slip
@@ -118,6 +119,7 @@ pub fn find_spelling(table: Table, command: Size?, typed: [u8]) -> Spelling fail
 // Finds the option for the letter at `at` in a bundle such as `-vq`.
 pub fn find_letter(table: Table, command: Size?, bundle: [u8], at: Size) -> Size fails Problem {
   require at < bundle.size
+  claim if succeeds { suggest.is_unused() }
   claim if fails problem { problem.is_within(table.options.size, 0) }
   claim if succeeds {
     result < table.options.size
@@ -136,6 +138,7 @@ pub fn find_letter(table: Table, command: Size?, bundle: [u8], at: Size) -> Size
 
 // A subcommand has to be given in full, since it decides what the program does.
 pub fn find_command(table: Table, typed: [u8]) -> Size fails Problem {
+  claim if succeeds { suggest.is_unused() }
   claim if succeeds {
     result < table.commands.size and table.commands[result].bytes == typed
   }

@@ -243,6 +243,7 @@ fn bare_change(option: Option) -> Change? {
 
 fn with_value(table: Table, index: Size, text: [u8]) -> Setting fails Problem {
   proved require index < table.options.size
+  claim if succeeds { suggest.is_unused() }
 
   option = table.options[index]
   if option.kind is :flag {

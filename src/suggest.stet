@@ -19,6 +19,11 @@ pub fn with_suggestion(take problem: Problem, suggestion: Str) -> Problem {
   Problem { ..problem, message, suggestion }
 }
 
+// Whether no suggestion has been looked for in this call.
+pub spec fn is_unused() -> Bool {
+  with_likely_word never called and with_suggestion never called
+}
+
 // That's the only word that begins with what was typed, or else one that's a slip or two away.
 fn likely_word(typed: [u8], words: [Text]) -> Size? {
   claim every word in words {
