@@ -61,7 +61,7 @@ int main(int argc, char *argv[]) {
 
 include/argot_main.h has the macros, and the generated dist/c/argot.h describes each type and call.
 - A record has the subcommand, the operands, and one value for each option in the table's order. Its strings have a size, and no zero byte at the end.
-- A problem has a reason, a message and sometimes a suggestion. It says which option and argument it's about, where there is one.
+- A problem has a reason, a message and sometimes a suggestion. It says which option and argument it's about, where there is just one. A conflict, or a count that's given too often, is found after the whole list is read, and has no argument.
 - Drop each `ok` or `failed` once. Change a record's strings and lists with `argot_edited`. Its numbers, flags and choices may also be assigned in place, as whole values: `record.values.data[JOBS] = (argot_Value)ARGOT_NUMBER(4)`.
 - If an option's default is unset, test its value's `kind` before you read it. An unset value's `.number` or `.choice` means nothing, and assigning only that leaves the option unset.
 - A call aborts if memory runs out, or if C passes a value that its type can't hold, such as a negative index or a name that isn't UTF-8.
@@ -93,6 +93,7 @@ include/argot_main.h has the macros, and the generated dist/c/argot.h describes 
 - It accepts exactly the lists that src/grammar.stet and src/meaning.stet describe, and returns the record that they describe. That covers bundles, values in the next argument, `--`, negations, repeats and conflicts. Letters, subcommands and choices have to be exact.
 - A parsed record has a value of the declared type and range for every option, has no conflict, and can be written.
 - A parse that looks for a suggestion ends in a refusal, so none is ever applied.
+- If just one of the words on offer begins with what was typed, it's the one that's picked to suggest. Gathering those words, and putting the pick in the problem, are only tested.
 
 **Editing.**
 - An edited record has every edit, made in order, as src/outcome.stet describes, and can be written.
@@ -111,6 +112,6 @@ The values that C passes in are tested for bad tags, negative indexes and names 
 
 ## What's only tested
 - That the grammar, and the descriptions of tables and edits, say what this page and NOTES.md say. There are examples of each. The parser is also compared with a separate plain model, on generated lists and tables.
-- Which reason, option and argument a problem names, the wording of its message, and which spelling is suggested.
+- Which reason, option and argument a problem names, the wording of its message, and which spelling is suggested for a slip. The messages for a misplaced option and for a conflict are also checked on generated tables.
 - include/argot_main.h and the C callers. test/hosts.sh runs them, under Valgrind if it's installed, and also parses 200,000 arguments against 1,000 options, which takes a second or two if every one is abbreviated.
 - This page's build commands and its C example, by slow/readme.sh, which has to be run by hand.

@@ -32,7 +32,7 @@ pub data Problem {
   // The option, subcommand or choice that was likely meant, as it would be typed. So it isn't
   // escaped, as it is where the message mentions it.
   suggestion: Text? = none,
-  // The option that it's about, as an index into the table's options.
+  // The option that it's about, if there's just one, as an index into the table's options.
   option: Size? = none,
   // The argument that it's about, as an index into the list that was parsed.
   argument: Size? = none,

@@ -1,7 +1,7 @@
 // Writes a Line as an argument list.
 //
 // Options are written with their full names, and each value is joined on with `=`. So no value can
-// be mistaken for an option, and the list means the same to a program whose table has grown.
+// be mistaken for an option, and the list means the same to a program that has more options.
 
 import ./line { Line, Setting }
 import ./option { Option }
