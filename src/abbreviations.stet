@@ -82,8 +82,12 @@ pub proof fn is_as_good_as_in_full(
   claim if parse(table, long) returns record { parse(table, short) == record }
 
   spec word = word_of(table.options[spelling.option], spelling.is_negated)
+
+  // The full word has no `=`, so both arguments are cut before the same value.
   prove not word.has('=') and word.size > 0
   prove long[at][2..].cut('=').0 == word and long[at][2..].cut('=').1 == short[at][2..].cut('=').1
+
+  // Both words mean the same spelling, so the two arguments are read alike.
   prove spelling_of(table, command, typed) == spelling
   prove every before: Reading {
     if before.command == command {
