@@ -1,24 +1,28 @@
 # Notes
 
 ## Open questions
-- **Does "short" ask for letters?** It's taken to mean that defaults are left out. A written list uses full names, as in `--jobs=4`, and never letters or abbreviations, so it keeps its meaning if the table later gains an option. The cost is that it can be longer than what was typed. Linux starts a runner with 150,000 `-ta`, or with a 131,070-byte value in an argument of its own, but refuses the written list as too long. Letters, and values in their own arguments, would fit.
-- **Is `--log` an abbreviation when the table has both `--log` and `--log-level`?** It's taken as a full name and accepted, since `--log` could otherwise never be given.
-- **Does `--no-lo` fit one option when the table has `--log`, which has no negation, and `--log-all`?** It's taken to, since it fits one spelling, so it turns off `--log-all`. Yet `--lo` is ambiguous and `--no-log` is refused. The stricter rule would have every name compete after `no-`, and would refuse `--n` and `--no`, which have no part of a name.
-- **When do two options conflict?** When both end up different from their defaults. A record doesn't say what was typed, so a rule about typing couldn't be applied to an edited one. So if `--color` is on by default and conflicts with `--json`, `--color --json` is accepted and `--no-color --json` is refused.
-- **May subcommands have subcommands?** The spec doesn't ask for that, and there's one level.
+- **Is the rest of a bundle read after `-h`?** "Nothing further is read" is taken to cover it, so `-hx`, `-help` and `-h=run` all ask for help, and `-hx run` asks for run's page. `-xh` is refused.
+- **Should a message name what's hidden?** Hiding is taken to affect only the pages. So a hidden option or subcommand is still suggested, and is named when an abbreviation is ambiguous or an option is misplaced.
 
 ## Rules that must always hold
-1. A written argument list parses back to the same record, even when values are empty or begin with a dash.
+1. A written argument list never asks for help, and parses back to the same record, even when values are empty or begin with a dash.
 2. A written argument list leaves out every option that has its default.
 3. A record is written in full or refused. Nothing in it is dropped or cut short on its way to a worker.
 4. An abbreviation is accepted only if it fits exactly one option.
-5. A suggested spelling is never applied automatically.
+5. A suggested spelling is never applied automatically, even if it's `--help`.
 6. A parsed record has a value of the right type and range for every option, and no conflict, so it can always be written again.
 7. An accepted table has every option, subcommand and conflict that the caller passed.
 8. An edited record has every edit, made in order, and is otherwise the same as the original.
 9. A problem's message is one line that's safe to print, whatever was typed and whatever the table's names are.
+10. A page tells the truth. Each spelling listed under Options is accepted there and means that option, and every unhidden option accepted there is listed once, with its real limits and default.
+11. A page has no unsafe character but its line feeds, and no line that ends in a space.
 
 ## Other rules
+- A written list uses full names, as in `--jobs=4`, and never letters or abbreviations, so it keeps its meaning if the table later gains an option.
+- A full name isn't an abbreviation, so `--log` is accepted when the table also has `--log-level`.
+- An abbreviation has to fit one spelling. So with `--log`, which has no negation, and `--log-all`, `--no-lo` turns off `--log-all`, though `--lo` is ambiguous.
+- Two options conflict when both end up different from their defaults, whatever was typed. So if `--color` is on by default and conflicts with `--json`, `--color --json` is accepted and `--no-color --json` is refused.
+- A subcommand can't have subcommands.
 - A list's first item replaces its default, but a count goes up from its default.
 - An edit that appends to a list keeps what the list has, even if that's its default.
 - A record has to be valid before and after its edits, but not between them. A change of subcommand resets the options that don't belong to the new one, and changing back doesn't restore them.
@@ -36,3 +40,21 @@
 - A suggestion is the only word that begins with what was typed, or else the nearest within two slips (one for a word under six bytes, and none under three). Case, and `_` for `-`, don't count as slips.
 - A subcommand is never required, and nor is an option or an operand. The caller checks for those.
 - The batch runner starts its workers by its own `argv[0]`, looking in PATH if that has no slash. It exits with 1 if one of them can't start, fails or can't write its output. Their lines may mix if they're over 4 KB.
+
+### Asking for help
+- `--help` and `-h` are global, take no value and have no negation. They're abbreviated, bundled and suggested like any other option, and ask for nothing as an option's value or after `--`.
+- A table with help can't have an option named `help`. If any option has the letter `h`, even a hidden one or another subcommand's, help has no letter.
+- A request is for the subcommand that came before it. If none did, and the next argument is exactly a subcommand's name, it's for that one. Nothing further is read.
+- A fault in an earlier argument is refused, but a conflict or a count that's given too often doesn't stop help.
+- A problem with `--help` itself names no `option`. The call that only returns records, `argot_parse`, refuses a request with the reason `help_requested`.
+- The batch runner prints the page that was asked for at width 80, starts nothing and exits with 0, or with 1 if it can't write the page. Given no subcommand, it prints the main page as an error and exits with 2. It hides `work`.
+
+### Pages
+- A page has the usage line, the description, Commands (on the main page), Options and Not together, and leaves out an empty part. The program's operand words replace COMMAND only if the table has no subcommands, hidden or not.
+- Options has the unhidden ones that are accepted there, in the table's order, and then help. Each shows its letter, its name with a word for its value (N or TEXT, unless it has its own), and its negation if it has one.
+- Under an option come its description, its range, its choices or "May be repeated.", and its default, unless that's off, unset, no items or a count of 0.
+- Not together has each conflict whose options are both on the page, once, as it was first declared. A flag that's on by default is named by its negation.
+- Descriptions and the lines under an option are filled to the width, which counts the indent, and counts code points after escaping. They break at spaces, and never inside a word or a quoted value. Any width is accepted, and one that's too small gives a word to a line.
+- A description keeps its spaces, except where a line breaks or ends, and one that has only spaces is left out. Each line feed in it begins a new line, and quotation marks in it are ordinary characters.
+- Any other unsafe character is shown as `\xNN`. So is a space that ends a name, since dropping it would show some other name.
+- A page is refused with `bad_table` if the table has no help, and with `unknown_command` for an index that isn't one of its subcommands. A hidden subcommand has a page.
