@@ -39,6 +39,12 @@ pub data Option {
   // The subcommands that it belongs to, as indexes into the table's. If there are none, the option
   // is global, and may come before or after any subcommand.
   commands: List<Size> = [],
+  // The rest are only for help pages.
+  description: Text = "",
+  // What stands for its value. If this is empty, that's N for a number or a count, or else TEXT.
+  value_word: Text = "",
+  // Whether pages leave it out. It's parsed and written like any other.
+  is_hidden: Bool = false,
 }
 
 pub fn Option.belongs_to(self, command: Size?) -> Bool {

@@ -6,14 +6,38 @@ import ./problem { Problem, quoted }
 // Two options, by their indexes, that can't both differ from their defaults.
 pub data Conflict { first: Size, second: Size }
 
+// What the main help page says of the program.
+pub data Program {
+  name: Text,
+  description: Text = "",
+  // The words for its operands, such as `[FILE]`. They're shown if it has no subcommands.
+  operand_words: Text = "",
+}
+
+// A subcommand of a table that has help.
+pub data Command {
+  name: Text,
+  description: Text = "",
+  operand_words: Text = "",
+  // Whether the main page leaves it out. It's still accepted, and has a page of its own.
+  is_hidden: Bool = false,
+}
+
+// `--help` isn't one of a table's options, since a record has no value for it.
+pub data Help { program: Program, commands: List<Command>, letter: u8? }
+
+pub const help_name = "help"
+
 pub type Table {
   pub readonly options: List<Option>,
   pub readonly commands: List<Text>,
   pub readonly conflicts: List<Conflict>,
+  pub readonly help: Help? = none,
 }
   claim are_commands(@commands)
   claim are_options(@options, @commands.size)
   claim are_conflicts(@conflicts, @options.size)
+  claim if @help is some(help) { is_help_for(help, @options, @commands) }
 
 pub spec fn are_commands(commands: [Text]) -> Bool {
   every index, name in commands {
@@ -31,6 +55,17 @@ pub spec fn are_conflicts(conflicts: [Conflict], option_count: Int) -> Bool {
   every conflict in conflicts {
     conflict.first != conflict.second and max(conflict.first, conflict.second) < option_count
   }
+}
+
+pub spec fn is_help_for(help: Help, options: [Option], commands: [Text]) -> Bool {
+  help.commands.size == commands.size
+    and every index, command in help.commands { command.name == commands[index] }
+    and every option in options { option.name != "help" }
+    and if any option in options { option.letter == 'h' } {
+      help.letter is none
+    } else {
+      help.letter == 'h'
+    }
 }
 
 // What a table asks of each option by itself.
@@ -59,6 +94,7 @@ export fn Table.new(options: [Option], commands: [Text] = [], conflicts: [Confli
     result.options == options and result.commands == commands and result.conflicts == conflicts
   }
 
+  claim if succeeds { result.help is none }
   claim succeeds
     == (are_commands(commands)
       and are_options(options, commands.size)
@@ -75,6 +111,42 @@ export fn Table.new(options: [Option], commands: [Text] = [], conflicts: [Confli
 
   Table { options, commands, conflicts }
 }
+
+// Checks and copies a table as `new` does, and turns help on.
+export fn Table.with_help(
+  program: Program,
+  options: [Option],
+  commands: [Command] = [],
+  conflicts: [Conflict] = [],
+) -> Table fails Problem {
+  claim if succeeds {
+    result.options == options
+      and result.conflicts == conflicts
+      and result.help is some(help)
+      and help.program == program
+      and help.commands == commands
+  }
+
+  claim succeeds
+    == (are_commands(commands.map(command => command.name))
+      and are_options(options, commands.size)
+      and are_conflicts(conflicts, options.size)
+      and every option in options { option.name != "help" })
+
+  claim if fails problem { problem.is_within(options.size, 0) }
+  claim terminates
+
+  plain = Table(options, commands.map(command => command.name), conflicts)
+  if options.find_where(option => option.name == help_name) is some(index) {
+    fail bad_option(index, options[index], "has the name that asks for help")
+  }
+
+  letter: u8? = if options.any(option => option.letter == 'h') { none } else { 'h' }
+  Table { ..plain, help: Help { program, commands, letter } }
+}
+
+// The letter that asks for help, if there is one.
+pub fn Table.help_letter(self) -> u8? { (try @help).letter }
 
 fn Conflict.is_within(self, option_count: Size) -> Bool {
   @first != @second and @first < option_count and @second < option_count

@@ -57,6 +57,40 @@ test "a table keeps every option, subcommand and conflict, in order" {
   expect made.options == options and made.commands == commands and made.conflicts == conflicts
 }
 
+const program = Program { name: "batch" }
+
+test "a table with help keeps what it's given, and is checked like any other" {
+  options = [Option { ..flag("a"), description: "First.", commands: [1] }, flag("b")]
+  commands = [Command { name: "run" }, Command { name: "work", is_hidden: true }]
+  conflicts = [Conflict { first: 1, second: 0 }]
+  made = Table.with_help(program, options, commands, conflicts)
+  expect made.options == options and made.commands == ["run", "work"]
+  expect made.conflicts == conflicts and made.help == Help { program, commands, letter: 'h' }
+
+  expect Table.with_help(program, options, commands[..1]) fails Problem { option: 0, .. }
+  expect Table.with_help(program, [], [commands[0], commands[0]]) fails Problem { .. }
+  expect Table.with_help(program, [], [], conflicts) fails Problem { .. }
+}
+
+test "an option may be named help only if help is off" {
+  options = [flag("helper"), Option { ..flag("help"), commands: [0], is_hidden: each(false, true) }]
+  expect Table(options, ["run"]).help is none
+  expect Table.with_help(program, options, [Command { name: "run" }]) fails Problem {
+    reason: :bad_table,
+    message: "option 'help' has the name that asks for help",
+    option: 1,
+    ..,
+  }
+}
+
+test "help has no letter if any option has h" {
+  host = Option { ..flag("host"), letter: 'h', commands: [0], is_hidden: true }
+  commands = [Command { name: "run" }]
+  expect Table.with_help(program, [host], commands).help_letter() is none
+  expect Table.with_help(program, [Option { ..host, letter: 'H' }], commands).help_letter() == 'h'
+  expect Table([]).help_letter() is none
+}
+
 test accepts {
   :flag, :flag(true)                             => true
   :flag, :unset                                  => false
