@@ -2,7 +2,7 @@
 
 import /argot { parse }
 import ./grammar { Reading, after_long, reading_of, spelling_of, stays_refused }
-import ./lookup { Spelling, fits, fits_only, is_in_full, is_rival, is_whole_name, means, word_of }
+import ./lookup { Spelling, fits, fits_only, full_word, is_in_full, is_rival, is_whole_name, means }
 import ./table { Table }
 
 // Whether the argument at `at` is a long option, and not a value or an operand that looks like one.
@@ -22,6 +22,7 @@ pub spec fn is_long_option(
     and before.command == command
     and before.waiting is none
     and not before.options_ended
+    and before.help is :not_asked
 }
 
 // A list is accepted only if each long option is a full spelling, or the start of exactly one.
@@ -73,15 +74,13 @@ pub proof fn is_as_good_as_in_full(
 ) {
   require is_long_option(table, short, at, command, typed), means(table, command, typed, spelling)
   require long.size == short.size, long[..at] == short[..at], long[at + 1..] == short[at + 1..]
-  require long[at]
-    == "--".bytes
-      + word_of(table.options[spelling.option], spelling.is_negated)
-      + short[at][2 + typed.size..]
+  require full_word(table, spelling) is some(full)
+    and long[at] == "--".bytes + full + short[at][2 + typed.size..]
 
   claim if parse(table, short) returns record { parse(table, long) == record }
   claim if parse(table, long) returns record { parse(table, short) == record }
 
-  spec word = word_of(table.options[spelling.option], spelling.is_negated)
+  spec word = full_word(table, spelling) else []
 
   // The full word has no `=`, so both arguments are cut before the same value.
   prove not word.has('=') and word.size > 0

@@ -15,7 +15,15 @@ pub spec data Reading {
   waiting: Size?,
   // Whether there has been a `--`.
   options_ended: Bool,
+  help: HelpStage,
 }
+
+pub type HelpStage =
+  | not_asked
+  // The next argument may still name the subcommand.
+  | just_asked
+  // No more arguments are read.
+  | settled
 
 pub spec fn reading_of(table: Table, arguments: [[u8]]) -> Reading? {
   last = arguments.last() else return Reading {
@@ -24,6 +32,7 @@ pub spec fn reading_of(table: Table, arguments: [[u8]]) -> Reading? {
     operands: [],
     waiting: none,
     options_ended: false,
+    help: :not_asked,
   }
 
   after_argument(table, try reading_of(table, arguments[..arguments.size - 1]), last)
@@ -31,6 +40,12 @@ pub spec fn reading_of(table: Table, arguments: [[u8]]) -> Reading? {
 
 pub spec fn after_argument(table: Table, before: Reading, argument: [u8]) -> Reading? {
   opaque
+  if before.help is :settled { return before }
+  if before.help is :just_asked {
+    command = before.command else table.commands.find_where(name => name.bytes == argument)
+    return Reading { ..before, command, help: :settled }
+  }
+
   if before.waiting is some(index) {
     return after_value(table, Reading { ..before, waiting: none }, index, argument)
   }
@@ -68,12 +83,13 @@ pub spec fn after_spelling(
   spelling: Spelling,
   value: [u8]?,
 ) -> Reading? {
-  option = try table.options.get(spelling.option)
-  match (spelling.is_negated, value) {
-    (true, some(_)) => none
-    (true, none) => after_change(before, spelling.option, :set(try option.negation()))
-    (false, some(text)) => after_value(table, before, spelling.option, text)
-    (false, none) => after_bare(before, spelling.option, option)
+  match (spelling, value) {
+    (:name(index), some(text)) => after_value(table, before, index, text)
+    (:name(index), none) => after_bare(before, index, try table.options.get(index))
+    (:negation(index), none) =>
+      after_change(before, index, :set(try (try table.options.get(index)).negation()))
+    (:help, none) => Reading { ..before, help: :just_asked }
+    (:negation(_) | :help, some(_)) => none
   }
 }
 
@@ -85,18 +101,18 @@ pub spec fn spelling_of(table: Table, command: Size?, typed: [u8]) -> Spelling? 
     every spelling: Spelling { not means(table, command, typed, spelling) }
   }
 
-  for option, _ in table.options {
+  for index, _ in table.options {
     invariant every spelling: Spelling {
-      spelling.option >= option or not means(table, command, typed, spelling)
+      if spelling.option() is some(earlier) and earlier < index {
+        not means(table, command, typed, spelling)
+      }
     }
 
-    name = Spelling { option, is_negated: false }
-    negation = Spelling { option, is_negated: true }
-    if means(table, command, typed, name) { return name }
-    if means(table, command, typed, negation) { return negation }
+    if means(table, command, typed, :name(index)) { return :name(index) }
+    if means(table, command, typed, :negation(index)) { return :negation(index) }
   }
 
-  none
+  if means(table, command, typed, :help) { :help } else { none }
 }
 
 // Reads a bundle's letters from `at` on.
@@ -105,6 +121,10 @@ pub spec fn after_letters(table: Table, before: Reading, bundle: [u8], at: Int) 
   decreases max(bundle.size - at, 0)
 
   letter = bundle.get(at) else return before
+  if table.help is some(help) and help.letter == letter {
+    return Reading { ..before, help: :just_asked }
+  }
+
   index = try table.options.find_where(
     option => option.letter == letter and option.belongs_to(before.command)
   )

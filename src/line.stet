@@ -18,6 +18,11 @@ pub data Setting { option: Size, change: Change }
 
 pub data Line { command: Size? = none, settings: List<Setting> = [], operands: List<List<u8>> = [] }
 
+pub data HelpRequest {
+  // The subcommand whose page is wanted, as an index into the table's, or none for the main page.
+  command: Size?,
+}
+
 // Whether each part of a Line is one that the table allows.
 pub spec fn is_sound(table: Table, line: Line) -> Bool {
   (if line.command is some(command) { command < table.commands.size })

@@ -3,35 +3,49 @@
 import ./option { Option }
 import ./problem { Problem, quoted }
 import ./suggest
-import ./table { Table }
+import ./table { Table, help_name }
 
-// A long way to name an option: `--NAME`, or `--no-NAME`.
-pub data Spelling { option: Size, is_negated: Bool }
+// What a long option may be. An index is one into the table's options.
+pub type Spelling =
+  // `--NAME`.
+  | name(Size)
+  // `--no-NAME`.
+  | negation(Size)
+  | help
 
 pub spec fn word_of(option: Option, is_negated: Bool) -> [u8] {
   if is_negated { "no-".bytes + option.name.bytes } else { option.name.bytes }
 }
 
-// Whether an option has this spelling, and it may be used after `command`.
-pub spec fn is_usable(table: Table, command: Size?, spelling: Spelling) -> Bool {
-  is_rival(table, command, spelling) and table.options[spelling.option].belongs_to(command)
+// A spelling without its two dashes, or none if it isn't for anything in the table.
+pub spec fn full_word(table: Table, spelling: Spelling) -> [u8]? {
+  match spelling {
+    :name(index) => word_of(try table.options.get(index), false)
+    :negation(index) => word_of(try table.options.get(index), true)
+    :help => if table.help is none { none } else { "help".bytes }
+  }
 }
 
-// Whether an option has this spelling, and an abbreviation has to be told apart from it.
+// Whether the table has this spelling, and it may be used after `command`.
+pub spec fn is_usable(table: Table, command: Size?, spelling: Spelling) -> Bool {
+  is_rival(table, command, spelling)
+    and (if spelling.option() is some(index) { table.options[index].belongs_to(command) })
+}
+
+// Whether the table has this spelling, and an abbreviation has to be told apart from it.
 pub spec fn is_rival(table: Table, command: Size?, spelling: Spelling) -> Bool {
-  spelling.option < table.options.size
-    and (command is none or table.options[spelling.option].belongs_to(command))
-    and (not spelling.is_negated or table.options[spelling.option].negation() is not none)
+  index = spelling.option() else return table.help is not none
+  index < table.options.size
+    and (command is none or table.options[index].belongs_to(command))
+    and (spelling is :name(_) or table.options[index].negation() is not none)
 }
 
 pub spec fn is_in_full(table: Table, spelling: Spelling, typed: [u8]) -> Bool {
-  spelling.option < table.options.size
-    and word_of(table.options[spelling.option], spelling.is_negated) == typed
+  full_word(table, spelling) is some(word) and word == typed
 }
 
 pub spec fn fits(table: Table, spelling: Spelling, typed: [u8]) -> Bool {
-  spelling.option < table.options.size
-    and word_of(table.options[spelling.option], spelling.is_negated).starts_with(typed)
+  full_word(table, spelling) is some(word) and word.starts_with(typed)
 }
 
 pub spec fn fits_only(table: Table, command: Size?, spelling: Spelling, typed: [u8]) -> Bool {
@@ -40,11 +54,12 @@ pub spec fn fits_only(table: Table, command: Size?, spelling: Spelling, typed: [
   }
 }
 
-// Whether a word is an option's whole name, or that after `no-`, even if it can't be used here.
+// Whether a word is a whole name, or that after `no-`, even if it can't be used here.
 pub spec fn is_whole_name(table: Table, typed: [u8]) -> Bool {
-  any option in table.options {
-    word_of(option, false) == typed or word_of(option, true) == typed
-  }
+  (table.help is not none and (typed == "help" or typed == "no-help"))
+    or any option in table.options {
+      word_of(option, false) == typed or word_of(option, true) == typed
+    }
 }
 
 // Whether what was typed stands for this spelling, in full or as an abbreviation.
@@ -57,13 +72,24 @@ pub spec fn means(table: Table, command: Size?, typed: [u8], spelling: Spelling)
     }
 }
 
+// The option that it's for, or none if it asks for help.
+pub fn Spelling.option(self) -> Size? {
+  match self {
+    :name(index) | :negation(index) => index
+    :help => none
+  }
+}
+
 // The spelling in full, without its two dashes.
 fn Spelling.word(self, table: Table) -> Text {
-  proved require @option < table.options.size
-  claim result.bytes == word_of(table.options[@option], @is_negated)
+  proved require full_word(table, self) is not none
+  claim is_in_full(table, self, result)
 
-  name = table.options[@option].name
-  if @is_negated { "no-" + name } else { name }
+  match self {
+    :name(index) => table.options[index].name
+    :negation(index) => "no-" + table.options[index].name
+    :help => help_name
+  }
 }
 
 // Finds the spelling for what was typed between `--` and any `=`. `command` is the subcommand that
@@ -97,6 +123,14 @@ pub fn find_spelling(table: Table, command: Size?, typed: [u8]) -> Spelling fail
   name = if is_negated { typed[3..] } else { typed }
 
   // A full name is never an abbreviation. Otherwise `--no-log` could switch off `--log-level`.
+  if table.help is not none and name == help_name {
+    if is_negated {
+      fail Problem(:unknown_option, "--{help_name} can't be negated")
+    }
+
+    return :help
+  }
+
   found =
     table.options.find_where(option => option.name.bytes == name and option.belongs_to(command))
   index = found else {
@@ -113,7 +147,7 @@ pub fn find_spelling(table: Table, command: Size?, typed: [u8]) -> Spelling fail
     fail Problem(:unknown_option, message, option: index)
   }
 
-  Spelling { option: index, is_negated }
+  if is_negated { :negation(index) } else { :name(index) }
 }
 
 // Finds the option for the letter at `at` in a bundle such as `-vq`.
@@ -174,8 +208,8 @@ fn expand(table: Table, command: Size?, typed: [u8]) -> Spelling fails Problem {
   }
 
   spelling = fitting[0]
-  if not table.options[spelling.option].belongs_to(command) {
-    fail misplaced_option(table, "--{spelling.word(table)}", [spelling.option])
+  if spelling.option() is some(index) and not table.options[index].belongs_to(command) {
+    fail misplaced_option(table, "--{spelling.word(table)}", [index])
   }
 
   spelling
@@ -195,22 +229,21 @@ fn spellings(table: Table, command: Size?, start: [u8]) -> List<Spelling> {
   for index, option in table.options {
     invariant every spelling: Spelling {
       found.has(spelling)
-        == (spelling.option < index
+        == (spelling.option() is some(earlier)
+          and earlier < index
           and is_rival(table, command, spelling)
           and fits(table, spelling, start))
     }
 
     if command is not none and not option.belongs_to(command) { continue }
 
-    if option.name.bytes.starts_with(start) {
-      found.push(Spelling { option: index, is_negated: false })
-    }
-
+    if option.name.bytes.starts_with(start) { found.push(:name(index)) }
     if negation_starts_with(option, start) and option.negation() is not none {
-      found.push(Spelling { option: index, is_negated: true })
+      found.push(:negation(index))
     }
   }
 
+  if table.help is not none and help_name.bytes.starts_with(start) { found.push(:help) }
   found
 }
 
@@ -247,6 +280,10 @@ fn unknown_letter(table: Table, command: Size?, bundle: [u8], at: Size) -> Probl
     }
   }
 
+  if table.help_letter() is some(letter) and letter == bundle[at].lower_ascii() {
+    return suggest.with_suggestion(problem, "-{Char(letter)}")
+  }
+
   problem
 }
 
@@ -261,12 +298,12 @@ fn unknown_command(table: Table, typed: [u8]) -> Problem {
 }
 
 fn ambiguous_option(table: Table, typed: [u8], fitting: [Spelling]) -> Problem {
-  proved require every spelling in fitting { spelling.option < table.options.size }
+  proved require every spelling in fitting { full_word(table, spelling) is not none }
 
   // Several subcommands may each have an option of one name. What's missing then is the subcommand.
   words = Set.of(fitting.map(spelling => "--{spelling.word(table)}")).keys()
   if words is [word] {
-    return misplaced_option(table, word, fitting.map(spelling => spelling.option))
+    return misplaced_option(table, word, fitting.filter_map(spelling => spelling.option()))
   }
 
   message = "{quoted(concat(["--", typed]))} could be {words.join(" or ")}"
@@ -277,7 +314,7 @@ fn ambiguous_option(table: Table, typed: [u8], fitting: [Spelling]) -> Problem {
 fn misplaced_spelling(table: Table, command: Size?, typed: [u8]) -> Problem {
   owners = spellings(table, none, typed).filter(spelling => spelling.word(table).bytes == typed)
   first = owners.first() else return unknown_option(table, command, typed)
-  misplaced_option(table, "--{first.word(table)}", owners.map(spelling => spelling.option))
+  misplaced_option(table, "--{first.word(table)}", owners.filter_map(spelling => spelling.option()))
 }
 
 // Returns none if no subcommand has this letter either.

@@ -1,17 +1,25 @@
 // For proofs, the record that an argument list stands for: what repeats and negations come to.
 
 import ./grammar { reading_of }
-import ./line { Setting }
+import ./line { HelpRequest, Setting }
 import ./option { Option, Value }
 import ./record { Record, has_no_conflict, settings_of }
 import ./table { Table }
 
 pub spec fn is_record_for(table: Table, arguments: [[u8]], record: Record) -> Bool {
   reading_of(table, arguments) is some(reading)
+    and reading.help is :not_asked
     and reading.waiting is none
     and record.command == reading.command
     and record.operands == reading.operands
     and are_values_of(table, reading.settings, record.values)
+}
+
+// The settings aren't looked at, so no conflict or count can stop help.
+pub spec fn is_request_for(table: Table, arguments: [[u8]], request: HelpRequest) -> Bool {
+  reading_of(table, arguments) is some(reading)
+    and reading.help is not :not_asked
+    and request.command == reading.command
 }
 
 pub spec fn are_values_of(table: Table, settings: [Setting], values: [Value]) -> Bool {

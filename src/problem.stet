@@ -18,6 +18,8 @@ pub type Reason =
   | conflict
   // A record or an edit has options or a subcommand that aren't the table's.
   | bad_record
+  // The arguments ask for help, and were given to `parse`, which only returns records.
+  | help_requested
 
 // A text with no line ending, other control character or change of direction.
 pub type Message = Text where is_safe_to_print(it)

@@ -1,13 +1,16 @@
-// Reads an argument list into a Line.
+// Reads an argument list into a Line, unless it asks for help.
 
 import ./grammar { Reading }
-import ./line { Change, Line, Setting, is_option_of, is_sound, suits }
+import ./line { Change, HelpRequest, Line, Setting, is_option_of, is_sound, suits }
 import ./lookup
+import ./meaning { is_request_for }
 import ./option { Option, Value, can_be_passed, check_operand }
 import ./plain
 import ./problem { Problem, Reason, quoted }
 import ./suggest
-import ./table { Table, are_words }
+import ./table { Table, are_words, help_name }
+
+pub type Said = line(Line) | help(HelpRequest)
 
 type Reader {
   line: Line = Line {},
@@ -15,6 +18,7 @@ type Reader {
   waiting: Size? = none,
   // Whether `--` has been seen.
   options_ended: Bool = false,
+  asks_for_help: Bool = false,
 }
 
 spec fn Reader.is_sound_for(self, table: Table) -> Bool {
@@ -29,30 +33,34 @@ spec fn Reader.reading(self) -> Reading {
     operands: @line.operands,
     waiting: @waiting,
     options_ended: @options_ended,
+    help: if @asks_for_help { :just_asked } else { :not_asked },
   }
 }
 
-pub fn read_line(table: Table, arguments: [[u8]]) -> Line fails Problem {
+pub fn read_arguments(table: Table, arguments: [[u8]]) -> Said fails Problem {
   claim if fails problem { problem.is_within(table.options.size, arguments.size) }
   claim succeeds
     == (grammar.reading_of(table, arguments) is some(reading) and reading.waiting is none)
-  claim if succeeds {
+  claim if succeeds and result is :line(line) {
     grammar.reading_of(table, arguments) is some(reading)
-      and result.command == reading.command
-      and result.settings == reading.settings
-      and result.operands == reading.operands
+      and reading.help is :not_asked
+      and line.command == reading.command
+      and line.settings == reading.settings
+      and line.operands == reading.operands
   }
 
-  claim if succeeds { is_sound(table, result) }
+  claim if succeeds and result is :help(request) { is_request_for(table, arguments, request) }
+  claim if succeeds and result is :line(line) { is_sound(table, line) }
   claim every line: Line {
     if plain.is_writable(table, line) and plain.spells(table, line, arguments) {
-      succeeds and result == line
+      succeeds and result == :line(line)
     }
   }
 
   var reader = Reader {}
   for at, argument in arguments {
     invariant grammar.reading_of(table, arguments[..at]) == reader.reading()
+    invariant not reader.asks_for_help
     invariant every line: Line {
       if plain.is_writable(table, line) and plain.spells(table, line, arguments) {
         has_read(reader, table, line, at)
@@ -63,6 +71,11 @@ pub fn read_line(table: Table, arguments: [[u8]]) -> Line fails Problem {
       proof grammar.stays_refused(table, arguments, at + 1)
       fail Problem { ..problem, argument: at }
     }
+
+    if reader.asks_for_help {
+      command = reader.line.command else command_at(table, arguments, at + 1)
+      return :help(HelpRequest { command })
+    }
   }
 
   if reader.waiting is some(index) {
@@ -70,7 +83,13 @@ pub fn read_line(table: Table, arguments: [[u8]]) -> Line fails Problem {
     fail Problem { ..problem, argument: arguments.size - 1 }
   }
 
-  reader.line
+  :line(reader.line)
+}
+
+// The subcommand whose name is the argument at `at`, if there's such an argument.
+fn command_at(table: Table, arguments: [[u8]], at: Int) -> Size? {
+  argument = try arguments.get(at)
+  table.commands.find_where(name => name.bytes == argument)
 }
 
 // Whether the reader holds just what's in the first `count` arguments of a Line's plain spelling.
@@ -92,10 +111,11 @@ spec fn has_added(before: Reader, after: Reader, setting: Setting) -> Bool {
     and after.line.operands == before.line.operands
     and after.waiting == before.waiting
     and after.options_ended == before.options_ended
+    and after.asks_for_help == before.asks_for_help
 }
 
 fn Reader.read(edit self, table: Table, argument: [u8]) fails Problem {
-  proved require @is_sound_for(table)
+  proved require @is_sound_for(table), not @asks_for_help
 
   spec before = old self
   spec is_open = before.waiting is none and not before.options_ended
@@ -133,6 +153,7 @@ fn Reader.read(edit self, table: Table, argument: [u8]) fails Problem {
       and @line.settings == before.line.settings
       and @waiting is none
       and @options_ended == before.options_ended
+      and not @asks_for_help
   }
 
   if @waiting is some(index) {
@@ -178,8 +199,16 @@ fn Reader.read_long(edit self, table: Table, body: [u8]) fails Problem {
 
   (name, value) = body.cut('=')
   spelling = lookup.find_spelling(table, @line.command, name)
-  index = spelling.option
-  if spelling.is_negated {
+  index = spelling.option() else {
+    if value is not none {
+      fail Problem(:unexpected_value, "--{help_name} takes no value")
+    }
+
+    @asks_for_help = true
+    return
+  }
+
+  if spelling is :negation(_) {
     if value is not none {
       fail refusal(table, index, :unexpected_value, "takes no value when negated")
     }
@@ -203,6 +232,11 @@ fn Reader.read_letters(edit self, table: Table, bundle: [u8]) fails Problem {
 
   for at in 1..bundle.size {
     invariant whole == grammar.after_letters(table, @reading(), bundle, at)
+
+    if table.help_letter() == bundle[at] {
+      @asks_for_help = true
+      return
+    }
 
     index = lookup.find_letter(table, @line.command, bundle, at)
     if bare_change(table.options[index]) is none and at + 1 < bundle.size {

@@ -4,7 +4,7 @@ import /argot
 import /src/option { Bounds, Option, Value }
 import /src/problem { Problem }
 import /src/record { Record }
-import /src/table { Conflict, Table }
+import /src/table { Command, Conflict, Program, Table }
 
 pub fn flag(name: Str) -> Option { Option { name, kind: :flag, default_value: :flag(false) } }
 
@@ -48,4 +48,72 @@ pub fn value(name: Str, arguments: [[u8]]) -> Value { parse(arguments).values[in
 pub fn refusal(arguments: [[u8]]) -> Problem {
   _ = parse(arguments) catch problem { return problem }
   panic("the arguments were accepted")
+}
+
+// ## Tables with help
+
+pub const run = 0
+pub const work = 1
+
+// The table in hosts/c/batch.c.
+pub fn runner_table() -> Table {
+  options = [
+    Option {
+      name: "verbose",
+      letter: 'v',
+      kind: :count(3),
+      default_value: :number(0),
+      description: "Say more.",
+    },
+    Option { ..flag("quiet"), letter: 'q', description: "Say nothing." },
+    Option {
+      name: "jobs",
+      letter: 'j',
+      kind: :number(Bounds { min: 1, max: 64 }),
+      default_value: :number(1),
+      commands: [run],
+      description: "How many workers to start.",
+    },
+    Option {
+      name: "shard",
+      kind: :number(Bounds { min: 0, max: 63 }),
+      default_value: :number(0),
+      commands: [work],
+      description: "Which worker this is.",
+    },
+    Option {
+      name: "suffix",
+      letter: 's',
+      kind: :text,
+      default_value: text(".out"),
+      commands: [run, work],
+      description: "What to add to each file's name.",
+    },
+    Option {
+      name: "tag",
+      letter: 't',
+      kind: :list,
+      default_value: list([]),
+      commands: [run, work],
+      description: "A label for each line.",
+      value_word: "TAG",
+    },
+  ]
+  commands = [
+    Command { name: "run", description: "Start the workers.", operand_words: "FILE..." },
+    Command { name: "work", operand_words: "FILE...", is_hidden: true },
+  ]
+
+  program = Program { name: "batch", description: "Divides files among workers." }
+  Table.with_help(program, options, commands, [Conflict { first: 0, second: 1 }])
+}
+
+pub fn with_help(options: [Option]) -> Table { Table.with_help(Program { name: "x" }, options) }
+
+// Each of these competes with help.
+pub fn host_and_heap() -> List<Option> {
+  [
+    Option { name: "host", letter: 'h', kind: :text, default_value: :unset },
+    Option { ..flag("heap"), is_hidden: true },
+  ]
 }
