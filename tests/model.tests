@@ -1,21 +1,38 @@
 // Compares the parser with a slow, plain one that shares none of its code, on generated argument
 // lists and tables. It was written apart from src/grammar.stet, so it checks that too.
 
-import /argot
+import /argot { Parsed }
+import /src/line { HelpRequest }
 import /src/option { Bounds, Kind, Option, Value }
 import /src/problem { Problem }
 import /src/record { Record }
-import /src/table { Conflict, Table }
+import /src/table { Command, Conflict, Program, Table }
 import ./sample { flag, list, text }
 
-// What a caller passes to `Table.new`. The model reads this, and never the Table.
-data Declared { options: List<Option>, commands: List<Text>, conflicts: List<Conflict> }
+// What a caller passes to make a table. The model reads this, and never the Table.
+data Declared {
+  options: List<Option>,
+  commands: List<Text>,
+  conflicts: List<Conflict>,
+  has_help: Bool,
+}
 
-fn Declared.table(self) -> Table { Table(@options, @commands, @conflicts) }
+fn Declared.table(self) -> Table {
+  if not @has_help { return Table(@options, @commands, @conflicts) }
+  commands = @commands.map(name => Command { name })
+  Table.with_help(Program { name: "x" }, @options, commands, @conflicts)
+}
+
+// To the model, help is one more option, which comes last. It has a kind that has no negation.
+fn Declared.options_and_help(self) -> List<Option> {
+  if not @has_help { return @options }
+  letter: u8? = if @options.all(option => option.letter != 'h') { 'h' } else { none }
+  @options + [Option { name: "help", letter, kind: :text, default_value: text("") }]
+}
 
 const digit = Bounds { min: -1, max: 9 }
 
-fn by_hand() -> Declared {
+fn by_hand(has_help: Bool) -> Declared {
   options: List<Option> = [
     Option { name: "verbose", letter: 'v', kind: :count(3), default_value: :number(1) },
     Option { ..flag("notify"), letter: 'n' },
@@ -33,7 +50,8 @@ fn by_hand() -> Declared {
     Option { ..flag("verify"), commands: [0, 1] },
   ]
 
-  Declared { options, commands: ["run", "work"], conflicts: [Conflict { first: 0, second: 1 }] }
+  conflicts: List<Conflict> = [Conflict { first: 0, second: 1 }]
+  Declared { options, commands: ["run", "work"], conflicts, has_help }
 }
 
 // ## The model. Its functions return none to refuse.
@@ -73,14 +91,15 @@ fn meaning(options: [Option], word: Str, command: Size?) -> (Size, Bool)? {
 
 fn takes_value(option: Option) -> Bool { option.kind is not :flag and option.kind is not :count(_) }
 
-// Returns an option's new value. `so_far` is none if this is its first mention.
+// Returns an option's new value. `so_far` is none if this is its first mention. A count may be left
+// over its limit, since that doesn't stop help.
 fn mentioned(option: Option, so_far: Value?, given: Str?) -> Value? {
   match option.kind {
     :flag => if given is none { :flag(true) } else { none }
     :count(limit) => {
       :number(before) = (so_far else option.default_value) else return none
       count = if given is some(digits) { try digits.to_int() } else { before + 1 }
-      if 0 <= count <= limit { :number(count) } else { none }
+      if given is none or 0 <= count <= limit { :number(count) } else { none }
     }
     :number(bounds) => {
       number = try (try given).to_int()
@@ -97,10 +116,19 @@ fn mentioned(option: Option, so_far: Value?, given: Str?) -> Value? {
   }
 }
 
-fn model(declared: Declared, arguments: [Str]) -> Record? {
-  all = declared.options
+fn is_too_often(option: Option, value: Value?) -> Bool {
+  option.kind is :count(limit) and value is some(:number(count)) and count > limit
+}
+
+fn request(declared: Declared, before: Size?, next: Str?) -> Parsed {
+  :help(HelpRequest { command: before else declared.commands.find_where(name => next == name[..]) })
+}
+
+fn model(declared: Declared, arguments: [Str]) -> Parsed? {
+  all = declared.options_and_help()
+  help = declared.options.size
   var given: List<Value?> = all.map(_ => none)
-  var command: Size? = none, operands = List<List<u8>>(), at = 0
+  var command: Size? = none, operands = List<List<u8>>(), at = 0, was_too_often = false
   while at < arguments.size {
     argument = arguments[at]
     at += 1
@@ -112,6 +140,10 @@ fn model(declared: Declared, arguments: [Str]) -> Record? {
     if argument.strip_prefix("--") is some(body) {
       (word, attached) = body.cut('=')
       (index, is_negated) = try meaning(all, word, command)
+      if index == help {
+        return if attached is none { request(declared, command, arguments.get(at)) } else { none }
+      }
+
       var value = attached
       if is_negated {
         if value is not none { return none }
@@ -129,6 +161,7 @@ fn model(declared: Declared, arguments: [Str]) -> Record? {
       var rest = argument[1..]
       while not rest.is_empty() {
         index = try all.find_where(option => option.letter == rest[0] and is_here(option, command))
+        if index == help { return request(declared, command, arguments.get(at)) }
         rest = rest[1..]
         var value: Str? = none
         if takes_value(all[index]) {
@@ -144,27 +177,38 @@ fn model(declared: Declared, arguments: [Str]) -> Record? {
     } else {
       operands.push(copy argument.bytes)
     }
+
+    for index, option in all {
+      if is_too_often(option, given[index]) { was_too_often = true }
+    }
   }
 
-  values = List.filled_by(all.size, i => given[i] else all[i].default_value)
+  if was_too_often { return none }
+  values = List.filled_by(declared.options.size, i => given[i] else all[i].default_value)
   for conflict in declared.conflicts {
     if [conflict.first, conflict.second].all(i => values[i] != all[i].default_value) { return none }
   }
 
-  Record { command, values, operands }
+  :record(Record { command, values, operands })
 }
 
 // ## The comparison
 
-// Returns whether the arguments were accepted.
+// Returns whether the arguments gave a record.
 fn compare(declared: Declared, table: Table, arguments: [Str]) -> Bool {
-  parsed: Record? = argot.parse(table, arguments.map(argument => argument.bytes)) catch _ { none }
+  bytes = arguments.map(argument => argument.bytes)
+  parsed: Parsed? = argot.parse_with_help(table, bytes) catch _ { none }
   expect parsed == model(declared, arguments)
 
-  record = parsed else return false
+  some(:record(record)) = parsed else {
+    expect argot.parse(table, bytes) fails Problem { .. }
+    return false
+  }
+
+  expect argot.parse(table, bytes) == record
   written = argot.write(table, record)
   expect model(declared, written.map(argument => argument.utf8() else panic("the words are ASCII")))
-    == record
+    == parsed
   true
 }
 
@@ -174,9 +218,10 @@ const words: List<Text> = [
   "--verbose", "--verbose=0", "--ver", "--verif", "--no-verb", "--notify", "--no-not",
   "--log", "--log=", "--log-=x", "--no-log-l", "--env", "--env=1", "--no-env",
   "--jo", "--jobs=-1", "--no-jo",
+  "-h", "-vhx", "--he", "--help=",
 ]
 
-type Pick = Int where 0 <= it < 36
+type Pick = Int where 0 <= it < 40
 
 // Most random lists are refused, so a word is kept only while the list is still acceptable.
 fn compare_growing(declared: Declared, candidates: [Text]) {
@@ -184,18 +229,19 @@ fn compare_growing(declared: Declared, candidates: [Text]) {
   var arguments = List<Str>()
   for candidate in candidates {
     arguments.push(candidate)
+    if declared.has_help { _ = compare(declared, table, arguments + ["--help", "work"]) }
     if not compare(declared, table, arguments) and not compare(declared, table, arguments + ["1"]) {
       _ = arguments.pop()
     }
   }
 }
 
-test "the parser agrees with the model on long lists" (picks: List<Pick>) {
-  compare_growing(by_hand(), picks.map(pick => words[pick]))
+test "the parser agrees with the model on long lists" (picks: List<Pick>, has_help: Bool) {
+  compare_growing(by_hand(has_help), picks.map(pick => words[pick]))
 }
 
 test "the parser agrees with the model on every pair of words" {
-  declared = by_hand()
+  declared = by_hand(each(false, true))
   table = declared.table()
   for first in words {
     for second in words {
@@ -207,7 +253,7 @@ test "the parser agrees with the model on every pair of words" {
 
 fn compare_every_start(declared: Declared) {
   table = declared.table()
-  for option in declared.options {
+  for option in declared.options_and_help() {
     for full in ["--{option.name}x", "--no-{option.name}x"] {
       for size in 2..=full.size {
         for argument in [copy full[..size], "{full[..size]}=1"] {
@@ -220,14 +266,14 @@ fn compare_every_start(declared: Declared) {
 }
 
 test "the parser agrees with the model on every start of every spelling" {
-  compare_every_start(by_hand())
+  compare_every_start(by_hand(each(false, true)))
 }
 
 // ## Generated tables
 
 // There are few names, and they begin alike, so that they often compete for an abbreviation.
-type Name = a | ab | abc | abd | b | n | no | now
-type Letter = p | q | r
+type Name = a | ab | abc | abd | b | n | no | now | he | help | helper
+type Letter = p | q | r | h
 
 type Shape =
   | off
@@ -245,7 +291,7 @@ type Shape =
 data Row { name: Name, letter: Letter?, shape: Shape, in_run: Bool, in_work: Bool }
 
 // Each index wraps around the options that there turn out to be.
-data Plan { rows: List<Row>, has_commands: Bool, conflicts: List<(u8, u8)> }
+data Plan { rows: List<Row>, has_commands: Bool, has_help: Bool, conflicts: List<(u8, u8)> }
 
 fn kind_and_default(shape: Shape) -> (Kind, Value) {
   match shape {
@@ -263,11 +309,12 @@ fn kind_and_default(shape: Shape) -> (Kind, Value) {
   }
 }
 
-// A row is left out if it clashes with an earlier one.
+// A row is left out if it clashes with an earlier one, or with help.
 fn Plan.declared(self) -> Declared {
   commands: List<Text> = if @has_commands { ["run", "work"] } else { [] }
   var options = List<Option>()
   for row in @rows {
+    if @has_help and row.name is :help { continue }
     (kind, default_value) = kind_and_default(row.shape)
     var option = Option {
       name: row.name.name,
@@ -290,7 +337,7 @@ fn Plan.declared(self) -> Declared {
     }
   }
 
-  Declared { options, commands, conflicts }
+  Declared { options, commands, conflicts, has_help: @has_help }
 }
 
 const plain_words: List<Text> = ["run", "work", "1", "x", "-", "--", "-1", "", "10"]
@@ -367,14 +414,16 @@ fn ways_to_type(option: Option) -> List<Text> {
 }
 
 fn problem_with(table: Table, arguments: [Str]) -> Problem? {
-  _ = argot.parse(table, arguments.map(argument => argument.bytes)) catch problem { return problem }
+  bytes = arguments.map(argument => argument.bytes)
+  _ = argot.parse_with_help(table, bytes) catch problem { return problem }
   none
 }
 
 test "a misplaced option is sent to just the subcommands that know it" (plan: Plan) {
-  options = Plan { ..plan, has_commands: true }.declared().options
   commands: List<Text> = ["run", "work", "status"]
-  table = Table(options, commands)
+  declared = Declared { ..Plan { ..plan, has_commands: true }.declared(), commands, conflicts: [] }
+  options = declared.options_and_help()
+  table = declared.table()
   for argument in options.flat_map(option => ways_to_type(option)) {
     for problem in [problem_with(table, [argument]), problem_with(table, ["status", argument])] {
       some(refusal) = problem else continue
