@@ -6,6 +6,7 @@ must not panic
 import ./src/edits
 import ./src/line { HelpRequest }
 import ./src/meaning { is_record_for, is_request_for }
+import ./src/page
 import ./src/problem { Problem }
 import ./src/reader
 import ./src/record { Record, is_valid, line_of, record_of }
