@@ -10,14 +10,14 @@ import /src/table { Command, Conflict, Program, Table }
 import ./sample { flag, list, text }
 
 // What a caller passes to make a table. The model reads this, and never the Table.
-data Declared {
+pub data Declared {
   options: List<Option>,
   commands: List<Text>,
   conflicts: List<Conflict>,
   has_help: Bool,
 }
 
-fn Declared.table(self) -> Table {
+pub fn Declared.table(self) -> Table {
   if not @has_help { return Table(@options, @commands, @conflicts) }
   commands = @commands.map(name => Command { name })
   Table.with_help(Program { name: "x" }, @options, commands, @conflicts)
@@ -272,10 +272,10 @@ test "the parser agrees with the model on every start of every spelling" {
 // ## Generated tables
 
 // There are few names, and they begin alike, so that they often compete for an abbreviation.
-type Name = a | ab | abc | abd | b | n | no | now | he | help | helper
-type Letter = p | q | r | h
+pub type Name = a | ab | abc | abd | b | n | no | now | he | help | helper
+pub type Letter = p | q | r | h
 
-type Shape =
+pub type Shape =
   | off
   | on
   | counter
@@ -288,10 +288,17 @@ type Shape =
   | items
   | no_items
 
-data Row { name: Name, letter: Letter?, shape: Shape, in_run: Bool, in_work: Bool }
+pub data Row {
+  name: Name,
+  letter: Letter?,
+  shape: Shape,
+  in_run: Bool,
+  in_work: Bool,
+  is_hidden: Bool,
+}
 
 // Each index wraps around the options that there turn out to be.
-data Plan { rows: List<Row>, has_commands: Bool, has_help: Bool, conflicts: List<(u8, u8)> }
+pub data Plan { rows: List<Row>, has_commands: Bool, has_help: Bool, conflicts: List<(u8, u8)> }
 
 fn kind_and_default(shape: Shape) -> (Kind, Value) {
   match shape {
@@ -310,7 +317,7 @@ fn kind_and_default(shape: Shape) -> (Kind, Value) {
 }
 
 // A row is left out if it clashes with an earlier one, or with help.
-fn Plan.declared(self) -> Declared {
+pub fn Plan.declared(self) -> Declared {
   commands: List<Text> = if @has_commands { ["run", "work"] } else { [] }
   var options = List<Option>()
   for row in @rows {
@@ -321,6 +328,7 @@ fn Plan.declared(self) -> Declared {
       letter: row.letter.map(letter => letter.name[0]),
       kind,
       default_value,
+      is_hidden: row.is_hidden,
     }
 
     if @has_commands and row.in_run { option.commands.push(0) }
