@@ -24,7 +24,7 @@
 // A list of the items that follow their type.
 #define ARGOT_ITEMS(type, ...) {(type[]){__VA_ARGS__}, ARGOT_LENGTH(((type[]){__VA_ARGS__})), 0}
 
-// A string literal as a name, which has to be UTF-8, and as a value, which needn't be.
+// A string literal as a name or a description, which has to be UTF-8, and as a value, which needn't be.
 #define ARGOT_NAME(literal) {"" literal, sizeof literal - 1, 0}
 #define ARGOT_BYTES(literal) {(uint8_t *)"" literal, sizeof literal - 1, 0}
 
@@ -60,6 +60,10 @@
 #define ARGOT_SET_COMMAND(command) {.kind = argot_Edit_set_command, .set_command = {true, (command)}}
 #define ARGOT_CLEAR_COMMAND {.kind = argot_Edit_set_command, .set_command = {false, 0}}
 
+// Which page argot_help_page gives. A request's `command` may be passed there too.
+#define ARGOT_MAIN_PAGE ((argot_IntOrNone){false, 0})
+#define ARGOT_PAGE_OF(command) ((argot_IntOrNone){true, (command)})
+
 // ---- Conversions ----
 
 // Lends a C string to the library, as a text value, a list's item or an operand.
@@ -67,9 +71,8 @@ static inline argot_U8List argot_lend(const char *string) {
   return (argot_U8List){(uint8_t *)string, strlen(string), 0};
 }
 
-// Parses main's arguments, apart from the program's name. So a problem's `argument` is one less than
-// its index in argv. The result doesn't point into argv.
-static inline argot_RecordOrProblem argot_parse_argv(const argot_Table *table, int argc, char *const argv[]) {
+// Lends main's arguments, apart from the program's name, to the library. Free the slice's `data`.
+static inline argot_BytesSlice argot_lend_argv(int argc, char *const argv[]) {
   size_t count = argc > 0 ? (size_t)argc - 1 : 0;
   argot_Bytes *arguments = malloc((count + 1) * sizeof *arguments);
   if (!arguments) abort();
@@ -77,8 +80,24 @@ static inline argot_RecordOrProblem argot_parse_argv(const argot_Table *table, i
     arguments[i] = (argot_Bytes){(const uint8_t *)argv[i + 1], strlen(argv[i + 1])};
   }
 
-  argot_RecordOrProblem parsed = argot_parse(table, (argot_BytesSlice){arguments, count});
-  free(arguments);
+  return (argot_BytesSlice){arguments, count};
+}
+
+// Parses main's arguments, apart from the program's name. So a problem's `argument` is one less than
+// its index in argv. The result doesn't point into argv.
+static inline argot_RecordOrProblem argot_parse_argv(const argot_Table *table, int argc, char *const argv[]) {
+  argot_BytesSlice arguments = argot_lend_argv(argc, argv);
+  argot_RecordOrProblem parsed = argot_parse(table, arguments);
+  free((void *)(uintptr_t)arguments.data);
+  return parsed;
+}
+
+// The same, for a table that has help. Its `ok` is a record or a request for help.
+static inline argot_ParsedOrProblem argot_parse_argv_with_help(const argot_Table *table, int argc,
+                                                               char *const argv[]) {
+  argot_BytesSlice arguments = argot_lend_argv(argc, argv);
+  argot_ParsedOrProblem parsed = argot_parse_with_help(table, arguments);
+  free((void *)(uintptr_t)arguments.data);
   return parsed;
 }
 

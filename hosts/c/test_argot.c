@@ -147,6 +147,59 @@ static void test_bad_table(void) {
   argot_drop_Problem(&made.failed);
 }
 
+static argot_Parsed parse_with_help(const argot_Table *table, char *first, char *second) {
+  argot_ParsedOrProblem parsed = argot_parse_argv_with_help(table, 3, (char *[]){"test", first, second, NULL});
+  EXPECT(parsed.kind == argot_ParsedOrProblem_ok);
+  return parsed.ok;
+}
+
+static void expect_no_page(const argot_Table *table, argot_IntOrNone command, argot_Reason reason) {
+  argot_TextOrProblem page = argot_help_page(table, command, 80);
+  EXPECT(page.kind == argot_TextOrProblem_failed && page.failed.reason == reason);
+  argot_drop_Problem(&page.failed);
+}
+
+static void test_help_off(const argot_Table *table) {
+  argot_Problem problem = refused(PARSE(table, "--help"));
+  EXPECT(problem.reason == argot_Reason_unknown_option);
+  argot_drop_Problem(&problem);
+  expect_no_page(table, ARGOT_MAIN_PAGE, argot_Reason_bad_table);
+}
+
+static void test_help_on(void) {
+  argot_Program program = {.name = ARGOT_NAME("test")};
+  argot_Command described[] = {{.name = ARGOT_NAME("run"), .operand_words = ARGOT_NAME("FILE")}};
+  argot_Option rows[] = {options[LOG], options[QUIET]};
+  rows[0].description = (argot_Text)ARGOT_NAME("Where to log.");
+  rows[0].value_word = (argot_Text)ARGOT_NAME("PATH");
+  rows[1].is_hidden = true;
+  argot_TableOrProblem made = argot_Table_with_help(&program, (argot_OptionSlice)ARGOT_ALL(rows),
+                                                    (argot_CommandSlice)ARGOT_ALL(described), (argot_ConflictSlice){0});
+  EXPECT(made.kind == argot_TableOrProblem_ok);
+
+  argot_Parsed parsed = parse_with_help(&made.ok, "--log", "-h");
+  EXPECT(parsed.kind == argot_Parsed_record && EQUALS(parsed.record.values.data[0].text, "-h"));
+  argot_drop_Parsed(&parsed);
+
+  parsed = parse_with_help(&made.ok, "-h", "run");
+  EXPECT(parsed.kind == argot_Parsed_help && parsed.help.command.is_some && parsed.help.command.value == RUN);
+  argot_TextOrProblem page = argot_help_page(&made.ok, parsed.help.command, 16);
+  EXPECT(page.kind == argot_TextOrProblem_ok);
+  EXPECT(EQUALS(page.ok, "Usage: test run [OPTION]... FILE\n\nOptions:\n"
+                         "  --log=PATH, --no-log\n      Where to\n      log.\n"
+                         "  -h, --help\n      Show this\n      help.\n"));
+  argot_drop_Text(&page.ok);
+  argot_drop_Parsed(&parsed);
+
+  argot_Problem problem = refused(PARSE(&made.ok, "--help"));
+  EXPECT(problem.reason == argot_Reason_help_requested);
+  argot_drop_Problem(&problem);
+
+  expect_no_page(&made.ok, ARGOT_PAGE_OF(1), argot_Reason_unknown_command);
+  expect_no_page(&made.ok, ARGOT_PAGE_OF(-1), argot_Reason_unknown_command);
+  argot_drop_Table(&made.ok);
+}
+
 int main(void) {
   argot_TableOrProblem made =
     argot_Table_new((argot_OptionSlice)ARGOT_ALL(options), (argot_TextSlice)ARGOT_ALL(commands),
@@ -160,6 +213,8 @@ int main(void) {
   test_clear_command(&made.ok);
   test_edit_in_place(&made.ok);
   test_bad_table();
+  test_help_off(&made.ok);
+  test_help_on();
 
   argot_drop_Table(&made.ok);
   puts("The C tests passed.");

@@ -76,6 +76,37 @@ static void test_long_argument(const argot_Table *table) {
   lap("a long unknown option");
 }
 
+// Every option conflicts with a hundred others, and the program's description is a million words.
+static void test_help(void) {
+  enum { CONFLICT_COUNT = 100 * OPTION_COUNT };
+  static argot_Conflict conflicts[CONFLICT_COUNT];
+  for (int i = 0; i < CONFLICT_COUNT; i++) {
+    conflicts[i] = (argot_Conflict){.first = i / 100, .second = (i / 100 + 1 + i % 100) % OPTION_COUNT};
+  }
+
+  for (int i = 0; i < LONG_SIZE; i++) long_word[i] = i % 2 ? ' ' : 'a';
+  argot_Program program = {.name = ARGOT_NAME("test"), .description = {long_word, LONG_SIZE, 0}};
+  argot_TableOrProblem made = argot_Table_with_help(&program, (argot_OptionSlice)ARGOT_ALL(options),
+                                                    (argot_CommandSlice){0}, (argot_ConflictSlice)ARGOT_ALL(conflicts));
+  EXPECT(made.kind == argot_TableOrProblem_ok);
+
+  argv[ARGUMENT_COUNT] = "--he";
+  for (int i = 1; i < ARGUMENT_COUNT; i++) argv[i] = i % 2 ? "-v" : "--o001-items=x";
+  argot_ParsedOrProblem parsed = argot_parse_argv_with_help(&made.ok, ARGUMENT_COUNT + 1, argv);
+  EXPECT(parsed.kind == argot_ParsedOrProblem_ok && parsed.ok.kind == argot_Parsed_help);
+  lap("help after many arguments");
+
+  int64_t widths[] = {0, 80, INT64_MAX};
+  for (size_t i = 0; i < ARGOT_LENGTH(widths); i++) {
+    argot_TextOrProblem page = argot_help_page(&made.ok, ARGOT_MAIN_PAGE, widths[i]);
+    EXPECT(page.kind == argot_TextOrProblem_ok && page.ok.size > LONG_SIZE + 20 * CONFLICT_COUNT);
+    argot_drop_Text(&page.ok);
+    lap("a long page");
+  }
+
+  argot_drop_Table(&made.ok);
+}
+
 int main(void) {
   argot_Table table = make_table();
   lap("the table");
@@ -85,4 +116,6 @@ int main(void) {
   test_many_arguments(&table, "--o%03d=x");
   test_long_argument(&table);
   argot_drop_Table(&table);
+
+  test_help();
 }
