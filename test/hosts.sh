@@ -64,23 +64,158 @@ exit 2
 batch: --quiet can't be used with --verbose
 END
 
-expect_batch <<'END'
+cat >dist/main.page <<'END'
+Usage: batch [OPTION]... COMMAND
+
+Divides files among workers.
+
+Commands:
+  run
+      Start the workers.
+
+Options:
+  -v, --verbose[=N], --no-verbose
+      Say more.
+      From 0 to 3.
+  -q, --quiet, --no-quiet
+      Say nothing.
+  -h, --help
+      Show this help.
+
+Not together:
+  --verbose and --quiet
+END
+
+cat >dist/run.page <<'END'
+Usage: batch run [OPTION]... FILE...
+
+Start the workers.
+
+Options:
+  -v, --verbose[=N], --no-verbose
+      Say more.
+      From 0 to 3.
+  -q, --quiet, --no-quiet
+      Say nothing.
+  -j, --jobs=N
+      How many workers to start.
+      From 1 to 64.
+      Default: 1
+  -s, --suffix=TEXT
+      What to add to each file's name.
+      Default: '.out'
+  -t, --tag=TAG, --no-tag
+      A label for each line.
+      May be repeated.
+  -h, --help
+      Show this help.
+
+Not together:
+  --verbose and --quiet
+END
+
+cat >dist/work.page <<'END'
+Usage: batch work [OPTION]... FILE...
+
+Options:
+  -v, --verbose[=N], --no-verbose
+      Say more.
+      From 0 to 3.
+  -q, --quiet, --no-quiet
+      Say nothing.
+  --shard=N
+      Which worker this is.
+      From 0 to 63.
+      Default: 0
+  -s, --suffix=TEXT
+      What to add to each file's name.
+      Default: '.out'
+  -t, --tag=TAG, --no-tag
+      A label for each line.
+      May be repeated.
+  -h, --help
+      Show this help.
+
+Not together:
+  --verbose and --quiet
+END
+
+# Runs the batch runner with all but the first argument, which names the page that it has to print.
+# It has to print nothing else, and exit with 0.
+expect_page() {
+  page=$1
+  shift
+  checked dist/batch "$@" >dist/batch.out 2>dist/batch.err </dev/null || echo "exit $?" >>dist/batch.err
+  diff -u /dev/null dist/batch.err
+  diff -u "dist/$page.page" dist/batch.out
+}
+
+expect_page main --help
+expect_page main -h
+expect_page main --he
+expect_page main -h work2
+expect_page main -v -q --help
+expect_page main -vvvv --help
+expect_page run run --help
+expect_page run --help run
+expect_page run -vh run
+expect_page run run a -h --bogus
+expect_page work work --help
+
+# Without a subcommand, the main page is an error.
+{ echo "exit 2"; cat dist/main.page; } | expect_batch
+{ echo "exit 2"; cat dist/main.page; } | expect_batch -v
+diff -u /dev/null dist/batch.out
+
+expect_batch run --jobs=0 --help <<'END'
 exit 2
-usage: batch [-v | -q] run [-j JOBS] [-s SUFFIX] [-t TAG]... FILE...
+batch: --jobs needs a whole number from 1 to 64, not '0'
+END
+
+expect_batch --help=run <<'END'
+exit 2
+batch: --help takes no value
+END
+
+expect_batch --no-help <<'END'
+exit 2
+batch: --help can't be negated
+END
+
+expect_batch --hepl <<'END'
+exit 2
+batch: unknown option '--hepl' (did you mean '--help'?)
+END
+
+expect_batch -v run -s --help -t -h -- --help <<'END'
+exit 0
+starting: work --verbose=1 --suffix=--help --tag=-h -- --help
+shard 0: --help -> --help--help [-h]
+END
+
+expect_batch run -sh a <<'END'
+exit 0
+shard 0: a -> ah
 END
 
 # A batch whose output is lost has failed, and says so.
 expect_lost_output() {
+  how=$1
+  shift
   status=0
-  dist/batch run -j2 a b c 2>dist/batch.err || status=$?
+  dist/batch "$@" 2>dist/batch.err || status=$?
   if [ "$status" != 1 ] || ! grep -q "^batch: can't write the output: " dist/batch.err; then
-    echo "FAILED: batch exited with $status when its output was $1" >&2
+    echo "FAILED: batch $* exited with $status when its output was $how" >&2
     exit 1
   fi
 }
 
-expect_lost_output closed >&-
-if [ -c /dev/full ]; then expect_lost_output "on a full disk" >/dev/full; fi
+expect_lost_output closed run -j2 a b c >&-
+expect_lost_output closed --help >&-
+if [ -c /dev/full ]; then
+  expect_lost_output "on a full disk" run -j2 a b c >/dev/full
+  expect_lost_output "on a full disk" --help >/dev/full
+fi
 
 # A supervisor that ignores SIGCHLD passes that on to what it starts. Of the shells, bash can do so.
 if command -v bash >/dev/null && ! bash -c "trap '' CHLD; exec dist/batch run -j2 a b" >/dev/null; then

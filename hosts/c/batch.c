@@ -10,27 +10,40 @@
 
 extern char **environ;
 
-enum { EXIT_USAGE = 2, MAX_JOBS = 64 };
+enum { EXIT_USAGE = 2, MAX_JOBS = 64, PAGE_WIDTH = 80 };
+
+static const argot_Program about = {.name = ARGOT_NAME("batch"),
+                                    .description = ARGOT_NAME("Divides files among workers.")};
 
 enum { RUN, WORK };
 
-static const argot_Text commands[] = {[RUN] = ARGOT_NAME("run"), [WORK] = ARGOT_NAME("work")};
+static const argot_Command commands[] = {
+  [RUN] = {.name = ARGOT_NAME("run"), .operand_words = ARGOT_NAME("FILE..."),
+           .description = ARGOT_NAME("Start the workers.")},
+  [WORK] = {.name = ARGOT_NAME("work"), .operand_words = ARGOT_NAME("FILE..."), .is_hidden = true},
+};
 
 enum { VERBOSE, QUIET, JOBS, SHARD, SUFFIX, TAG };
 
 static const argot_Option options[] = {
   [VERBOSE] = {.name = ARGOT_NAME("verbose"), .letter = ARGOT_LETTER('v'),
-               .kind = ARGOT_KIND_COUNT(3), .default_value = ARGOT_NUMBER(0)},
+               .kind = ARGOT_KIND_COUNT(3), .default_value = ARGOT_NUMBER(0),
+               .description = ARGOT_NAME("Say more.")},
   [QUIET] = {.name = ARGOT_NAME("quiet"), .letter = ARGOT_LETTER('q'),
-             .kind = ARGOT_KIND_FLAG, .default_value = ARGOT_FLAG(false)},
+             .kind = ARGOT_KIND_FLAG, .default_value = ARGOT_FLAG(false),
+             .description = ARGOT_NAME("Say nothing.")},
   [JOBS] = {.name = ARGOT_NAME("jobs"), .letter = ARGOT_LETTER('j'), .commands = ARGOT_COMMANDS(RUN),
-            .kind = ARGOT_KIND_NUMBER(1, MAX_JOBS), .default_value = ARGOT_NUMBER(1)},
+            .kind = ARGOT_KIND_NUMBER(1, MAX_JOBS), .default_value = ARGOT_NUMBER(1),
+            .description = ARGOT_NAME("How many workers to start.")},
   [SHARD] = {.name = ARGOT_NAME("shard"), .commands = ARGOT_COMMANDS(WORK),
-             .kind = ARGOT_KIND_NUMBER(0, MAX_JOBS - 1), .default_value = ARGOT_NUMBER(0)},
+             .kind = ARGOT_KIND_NUMBER(0, MAX_JOBS - 1), .default_value = ARGOT_NUMBER(0),
+             .description = ARGOT_NAME("Which worker this is.")},
   [SUFFIX] = {.name = ARGOT_NAME("suffix"), .letter = ARGOT_LETTER('s'), .commands = ARGOT_COMMANDS(RUN, WORK),
-              .kind = ARGOT_KIND_TEXT, .default_value = ARGOT_TEXT(".out")},
+              .kind = ARGOT_KIND_TEXT, .default_value = ARGOT_TEXT(".out"),
+              .description = ARGOT_NAME("What to add to each file's name.")},
   [TAG] = {.name = ARGOT_NAME("tag"), .letter = ARGOT_LETTER('t'), .commands = ARGOT_COMMANDS(RUN, WORK),
-           .kind = ARGOT_KIND_LIST, .default_value = ARGOT_EMPTY_LIST},
+           .kind = ARGOT_KIND_LIST, .default_value = ARGOT_EMPTY_LIST,
+           .description = ARGOT_NAME("A label for each line."), .value_word = ARGOT_NAME("TAG")},
 };
 
 static const argot_Conflict conflicts[] = {{.first = VERBOSE, .second = QUIET}};
@@ -41,6 +54,20 @@ static const argot_Conflict conflicts[] = {{.first = VERBOSE, .second = QUIET}};
 static void report(argot_Problem *problem) {
   fprintf(stderr, "batch: %.*s\n", SIZED(problem->message));
   argot_drop_Problem(problem);
+}
+
+// Returns false after reporting why the page wasn't printed.
+static bool print_page(const argot_Table *table, argot_IntOrNone command, FILE *stream) {
+  argot_TextOrProblem page = argot_help_page(table, command, PAGE_WIDTH);
+  if (page.kind == argot_TextOrProblem_failed) {
+    report(&page.failed);
+    return false;
+  }
+
+  bool is_written = fprintf(stream, "%.*s", SIZED(page.ok)) >= 0 && fflush(stream) == 0;
+  if (!is_written) perror("batch: can't write the output");
+  argot_drop_Text(&page.ok);
+  return is_written;
 }
 
 static int work(const argot_Record *record) {
@@ -129,27 +156,36 @@ static int run(const char *program, const argot_Table *table, const argot_Record
   return has_succeeded ? EXIT_SUCCESS : EXIT_FAILURE;
 }
 
+static int respond(const char *program, const argot_Table *table, const argot_Parsed *parsed) {
+  if (parsed->kind == argot_Parsed_help) {
+    return print_page(table, parsed->help.command, stdout) ? EXIT_SUCCESS : EXIT_FAILURE;
+  }
+
+  const argot_Record *record = &parsed->record;
+  if (!record->command.is_some) {
+    print_page(table, ARGOT_MAIN_PAGE, stderr);
+    return EXIT_USAGE;
+  }
+
+  return record->command.value == RUN ? run(program, table, record) : work(record);
+}
+
 int main(int argc, char *argv[]) {
   argot_TableOrProblem table =
-    argot_Table_new((argot_OptionSlice)ARGOT_ALL(options), (argot_TextSlice)ARGOT_ALL(commands),
-                    (argot_ConflictSlice)ARGOT_ALL(conflicts));
+    argot_Table_with_help(&about, (argot_OptionSlice)ARGOT_ALL(options), (argot_CommandSlice)ARGOT_ALL(commands),
+                          (argot_ConflictSlice)ARGOT_ALL(conflicts));
   if (table.kind == argot_TableOrProblem_failed) {
     report(&table.failed);
     return EXIT_FAILURE;
   }
 
   int status = EXIT_USAGE;
-  argot_RecordOrProblem parsed = argot_parse_argv(&table.ok, argc, argv);
-  if (parsed.kind == argot_RecordOrProblem_failed) {
+  argot_ParsedOrProblem parsed = argot_parse_argv_with_help(&table.ok, argc, argv);
+  if (parsed.kind == argot_ParsedOrProblem_failed) {
     report(&parsed.failed);
   } else {
-    const argot_Record *record = &parsed.ok;
-    if (!record->command.is_some) {
-      fputs("usage: batch [-v | -q] run [-j JOBS] [-s SUFFIX] [-t TAG]... FILE...\n", stderr);
-    } else {
-      status = record->command.value == RUN ? run(argv[0], &table.ok, record) : work(record);
-    }
-    argot_drop_Record(&parsed.ok);
+    status = respond(argv[0], &table.ok, &parsed.ok);
+    argot_drop_Parsed(&parsed.ok);
   }
 
   argot_drop_Table(&table.ok);
