@@ -178,3 +178,19 @@ pub proof fn stays_refused(table: Table, arguments: [[u8]], count: Int) {
   require 0 <= count <= arguments.size, reading_of(table, arguments[..count]) is none
   claim reading_of(table, arguments) is none
 }
+
+// After a request for help, only the next argument matters, and only if it names the subcommand.
+pub proof fn stays_a_request(table: Table, arguments: [[u8]], count: Int) {
+  require 0 <= count <= arguments.size
+  require reading_of(table, arguments[..count]) is some(asked) and asked.help is :just_asked
+
+  claim if count < arguments.size and reading_of(table, arguments[..count]) is some(asked) {
+    reading_of(table, arguments) == after_argument(table, asked, arguments[count])
+  }
+
+  decreases arguments.size
+
+  if count + 1 < arguments.size {
+    stays_a_request(table, arguments[..arguments.size - 1], count)
+  }
+}

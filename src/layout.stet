@@ -16,7 +16,9 @@ pub fn Page.add_line(edit self, line: Str) {
 // for one more space between its neighbors.
 pub fn Page.add_words(edit self, indent: Str, words: [Text]) {
   var line = copy indent, gap = 0, used = indent.size
-  for word in words {
+  for at, word in words {
+    invariant 0 <= gap <= at and 0 <= used <= line.size
+
     if word.is_empty() {
       gap += 1
       continue

@@ -312,9 +312,15 @@ fn ambiguous_option(table: Table, typed: [u8], fitting: [Spelling]) -> Problem {
 
 // Refuses a whole name, or that after `no-`, when no option here has that name.
 fn misplaced_spelling(table: Table, command: Size?, typed: [u8]) -> Problem {
-  owners = spellings(table, none, typed).filter(spelling => spelling.word(table).bytes == typed)
-  first = owners.first() else return unknown_option(table, command, typed)
-  misplaced_option(table, "--{first.word(table)}", owners.filter_map(spelling => spelling.option()))
+  var owners = List<Size>()
+  for spelling in spellings(table, none, typed) {
+    if spelling.option() is some(index) and spelling.word(table).bytes == typed {
+      owners.push(index)
+    }
+  }
+
+  if owners.is_empty() { return unknown_option(table, command, typed) }
+  misplaced_option(table, "--{typed.utf8_lossy()}", owners)
 }
 
 // Returns none if no subcommand has this letter either.

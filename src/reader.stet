@@ -73,6 +73,7 @@ pub fn read_arguments(table: Table, arguments: [[u8]]) -> Said fails Problem {
     }
 
     if reader.asks_for_help {
+      proof grammar.stays_a_request(table, arguments, at + 1)
       command = reader.line.command else command_at(table, arguments, at + 1)
       return :help(HelpRequest { command })
     }
@@ -122,6 +123,7 @@ fn Reader.read(edit self, table: Table, argument: [u8]) fails Problem {
 
   claim if fails problem { problem.is_within(table.options.size, 0) }
   claim if succeeds { @is_sound_for(table) }
+  claim if succeeds and @asks_for_help { @waiting is none }
   claim grammar.after_argument(table, before.reading(), argument)
     == if succeeds { @reading() } else { none }
 
@@ -226,12 +228,15 @@ fn Reader.read_long(edit self, table: Table, body: [u8]) fails Problem {
 // Reads a bundle such as `-vqj4`. The first letter that needs a value takes the rest as that.
 fn Reader.read_letters(edit self, table: Table, bundle: [u8]) fails Problem {
   proved require @is_sound_for(table)
+  proved require @waiting is none, not @asks_for_help
   claim if succeeds { @is_sound_for(table) }
+  claim if succeeds and @asks_for_help { @waiting is none }
   spec whole = grammar.after_letters(table, (old self).reading(), bundle, 1)
   claim whole == if succeeds { @reading() } else { none }
 
   for at in 1..bundle.size {
     invariant whole == grammar.after_letters(table, @reading(), bundle, at)
+    invariant not @asks_for_help and (if at < bundle.size { @waiting is none })
 
     if table.help_letter() == bundle[at] {
       @asks_for_help = true
