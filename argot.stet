@@ -44,6 +44,10 @@ export fn parse(table: Table, arguments: [[u8]]) -> Record fails Problem {
 export fn parse_with_help(table: Table, arguments: [[u8]]) -> Parsed fails Problem {
   claim terminates
   claim if succeeds and result is :record(record) { is_valid(table, record) }
+  claim if succeeds and result is :help(request) and request.command is some(index) {
+    index < table.commands.size
+  }
+
   claim if fails problem { problem.is_within(table.options.size, arguments.size) }
 
   // **Meaning.** It accepts just the lists that stand for a record or a request, and returns that.

@@ -1,18 +1,21 @@
 // The rules in NOTES.md, as laws about the calls that C makes. Those about abbreviations are in
 // src/abbreviations.stet, and others are claims on the calls themselves.
 
-import ./argot { parse, write }
+import ./argot { parse, parse_with_help, write }
 import ./src/abbreviations
 import ./src/edits { Edit, edited }
+import ./src/grammar
 import ./src/option { Option, Value, can_be_passed }
+import ./src/page { help_page }
 import ./src/plain
 import ./src/record { Record, line_of }
 import ./src/table { Table }
 
-// **Round trip.** For every table and every record, what's written parses back to that record.
+// **Round trip.** For every table and every record, what's written parses back to that record,
+// and so asks for no help.
 pub proof fn reads_back(table: Table, record: Record, arguments: [[u8]]) {
   claim if write(table, record) returns written and arguments == written {
-    parse(table, arguments) == record
+    parse(table, arguments) == record and parse_with_help(table, arguments) == :record(record)
   }
 }
 
@@ -33,6 +36,34 @@ pub proof fn writes_no_zero_byte(table: Table, record: Record) {
   claim if write(table, record) returns written {
     every argument in written { not argument.has(0) }
   }
+}
+
+// What's proved of the records from `parse` holds for those from `parse_with_help` too.
+pub proof fn parses_records_alike(table: Table, arguments: [[u8]], record: Record) {
+  claim if parse(table, arguments) returns found and found == record {
+    parse_with_help(table, arguments) == :record(record)
+  }
+
+  claim if parse_with_help(table, arguments) returns :record(found) and found == record {
+    parse(table, arguments) == record
+  }
+}
+
+// **Help.** A table that doesn't turn it on is never asked for it.
+pub proof fn needs_help_turned_on(table: Table, arguments: [[u8]]) {
+  require table.help is none
+  claim if parse_with_help(table, arguments) returns parsed { parsed is :record(_) }
+
+  grammar.asks_only_with_help(table, arguments)
+}
+
+// A request is for a page that the table has.
+pub proof fn has_the_page_asked_for(table: Table, arguments: [[u8]], width: Int) {
+  claim if parse_with_help(table, arguments) returns :help(request) {
+    help_page(table, request.command, width) succeeds
+  }
+
+  if table.help is none { grammar.asks_only_with_help(table, arguments) }
 }
 
 // **Parsed records.** A program can always relaunch itself with what it was given.

@@ -1,6 +1,7 @@
-// The rule about abbreviations, as laws about `parse`. Each is for an argument anywhere in a list.
+// The rule about abbreviations, as laws about `parse_with_help`, and so about `parse` too. Each is
+// for an argument anywhere in a list, up to and including one that asks for help.
 
-import /argot { parse }
+import /argot { parse, parse_with_help }
 import ./grammar { Reading, after_long, reading_of, spelling_of, stays_refused }
 import ./lookup { Spelling, fits, fits_only, full_word, is_in_full, is_rival, is_whole_name, means }
 import ./table { Table }
@@ -35,7 +36,7 @@ pub proof fn fits_exactly_one(
 ) {
   require is_long_option(table, arguments, at, command, typed)
 
-  claim if parse(table, arguments) returns _ {
+  claim if parse_with_help(table, arguments) returns _ {
     spelling_of(table, command, typed) is some(spelling)
       and (is_in_full(table, spelling, typed) or fits_only(table, command, spelling, typed))
   }
@@ -57,7 +58,7 @@ pub proof fn never_guesses(
   require is_rival(table, command, one), fits(table, one, typed)
   require is_rival(table, command, other), fits(table, other, typed)
 
-  claim if parse(table, arguments) returns _ { one == other }
+  claim if parse_with_help(table, arguments) returns _ { one == other }
 
   fits_exactly_one(table, arguments, at, command, typed)
 }
@@ -77,8 +78,8 @@ pub proof fn is_as_good_as_in_full(
   require full_word(table, spelling) is some(full)
     and long[at] == "--".bytes + full + short[at][2 + typed.size..]
 
-  claim if parse(table, short) returns record { parse(table, long) == record }
-  claim if parse(table, long) returns record { parse(table, short) == record }
+  claim if parse_with_help(table, short) returns parsed { parse_with_help(table, long) == parsed }
+  claim if parse_with_help(table, long) returns parsed { parse_with_help(table, short) == parsed }
 
   spec word = full_word(table, spelling) else []
 

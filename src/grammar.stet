@@ -118,6 +118,7 @@ pub spec fn spelling_of(table: Table, command: Size?, typed: [u8]) -> Spelling? 
 // Reads a bundle's letters from `at` on.
 pub spec fn after_letters(table: Table, before: Reading, bundle: [u8], at: Int) -> Reading? {
   claim if result is some(after) { after.options_ended == before.options_ended }
+  claim if result is some(after) and table.help is none { after.help == before.help }
   decreases max(bundle.size - at, 0)
 
   letter = bundle.get(at) else return before
@@ -193,4 +194,9 @@ pub proof fn stays_a_request(table: Table, arguments: [[u8]], count: Int) {
   if count + 1 < arguments.size {
     stays_a_request(table, arguments[..arguments.size - 1], count)
   }
+}
+
+pub proof fn asks_only_with_help(table: Table, arguments: [[u8]]) {
+  require table.help is none
+  claim if reading_of(table, arguments) is some(reading) { reading.help is :not_asked }
 }

@@ -50,6 +50,10 @@ pub fn read_arguments(table: Table, arguments: [[u8]]) -> Said fails Problem {
   }
 
   claim if succeeds and result is :help(request) { is_request_for(table, arguments, request) }
+  claim if succeeds and result is :help(request) and request.command is some(index) {
+    index < table.commands.size
+  }
+
   claim if succeeds and result is :line(line) { is_sound(table, line) }
   claim every line: Line {
     if plain.is_writable(table, line) and plain.spells(table, line, arguments) {
