@@ -1,5 +1,6 @@
 // The rules in NOTES.md, as laws about the calls that C makes. Those about abbreviations are in
-// src/abbreviations.stet, and others are claims on the calls themselves.
+// src/abbreviations.stet, those about pages are in src/truth.stet, and others are claims on the
+// calls themselves.
 
 import ./argot { parse, parse_with_help, write }
 import ./src/abbreviations
@@ -10,6 +11,7 @@ import ./src/page { help_page }
 import ./src/plain
 import ./src/record { Record, line_of }
 import ./src/table { Table }
+import ./src/truth
 
 // **Round trip.** For every table and every record, what's written parses back to that record,
 // and so asks for no help.

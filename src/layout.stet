@@ -3,6 +3,11 @@
 import ./problem { escaped }
 
 pub type Page { width: Int, pub readonly text: Text = "" }
+  claim is_safe_page(@text)
+
+pub spec fn is_safe_page(text: Str) -> Bool {
+  every char in text.chars { char == '\n' or not char.is_unsafe_to_print() }
+}
 
 pub fn Page.new(width: Int) -> Page { Page { width } }
 

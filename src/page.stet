@@ -1,6 +1,6 @@
 // Help pages, which are made from the same table that arguments are parsed with.
 
-import ./layout { Page, has_only_spaces, words_of }
+import ./layout { Page, has_only_spaces, is_safe_page, words_of }
 import ./option { Option }
 import ./problem { Problem, quoted }
 import ./table { Command, Conflict, Help, Table, help_name }
@@ -15,6 +15,7 @@ export fn help_page(table: Table, command: Int?, width: Int) -> Text fails Probl
   claim succeeds
     == (table.help is not none and (if command is some(index) { 0 <= index < table.commands.size }))
   claim if fails problem { problem.is_within(0, 0) }
+  claim if succeeds { is_safe_page(result) }
 
   help = table.help else fail Problem(:bad_table, "the table has no help")
   topic: Size? = match command {
@@ -62,6 +63,14 @@ fn add_commands(edit page: Page, commands: [Command]) {
 }
 
 fn add_options(edit page: Page, table: Table, command: Size?) {
+  // Each listed option gets one entry, and no other gets any.
+  claim add_option.calls.size == table.options.count(option => is_listed(option, command))
+  claim every listed in table.options {
+    if is_listed(listed, command) { add_option(option: listed) called }
+  }
+
+  claim before add_option(_, option) { is_listed(option, command) }
+
   add_title(edit page, "Options:")
   for option in table.options {
     if is_listed(option, command) { add_option(edit page, option) }
@@ -85,6 +94,8 @@ fn add_conflicts(edit page: Page, table: Table, command: Size?) {
 }
 
 pub fn is_listed(option: Option, command: Size?) -> Bool {
+  claim if option.is_hidden { not result }
+
   not option.is_hidden and option.belongs_to(command)
 }
 
