@@ -21,7 +21,7 @@
 - A written list uses full names, as in `--jobs=4`, and never letters or abbreviations, so it keeps its meaning if the table later gains an option.
 - A full name isn't an abbreviation, so `--log` is accepted when the table also has `--log-level`.
 - An abbreviation has to fit one spelling. So with `--log`, which has no negation, and `--log-all`, `--no-lo` turns off `--log-all`, though `--lo` is ambiguous.
-- Two options conflict when both end up different from their defaults, whatever was typed. So if `--color` is on by default and conflicts with `--json`, `--color --json` is accepted and `--no-color --json` is refused.
+- If `--color` is on by default and conflicts with `--json`, `--color --json` is accepted and `--no-color --json` is refused.
 - A subcommand can't have subcommands.
 - A list's first item replaces its default, but a count goes up from its default.
 - An edit that appends to a list keeps what the list has, even if that's its default.

@@ -1,5 +1,5 @@
 # Argot
-A library for C programs that parses argument lists into typed records, and writes records back as short argument lists, so that a program can relaunch itself with changes. Starting the process is left to the caller.
+A library for C programs that parses argument lists into typed records, and writes records back as short argument lists, so that a program can relaunch itself with changes. It can also answer `--help` from the same table. Starting the process is left to the caller.
 
 ## Build and try it
     stet release --lib c argot.stet -o dist/c
@@ -10,6 +10,8 @@ hosts/c/batch.c is a small batch runner. That command starts two workers, and pr
 
     starting: work --verbose=1 --suffix= --tag=-x a
     starting: work --verbose=1 --shard=1 --suffix= --tag=-x -- -b
+
+`dist/batch --help` and `dist/batch run --help` print its help pages.
 
 `stet release` proves the claims and runs the tests, which takes a minute or two the first time. While you edit, `stet build` takes the same arguments and is quicker, since it skips those. So its header lists every claim as "not proved", which only means that this build didn't try. test/hosts.sh leaves such a build in dist/c.
 
@@ -65,6 +67,24 @@ include/argot_main.h has the macros, and the generated dist/c/argot.h describes 
 - Drop each `ok` or `failed` once. Change a record's strings and lists with `argot_edited`. Its numbers, flags and choices may also be assigned in place, as whole values: `record.values.data[JOBS] = (argot_Value)ARGOT_NUMBER(4)`.
 - If an option's default is unset, test its value's `kind` before you read it. An unset value's `.number` or `.choice` means nothing, and assigning only that leaves the option unset.
 - A call aborts if memory runs out, or if C passes a value that its type can't hold, such as a negative index or a name that isn't UTF-8.
+- **A written list can outgrow the system's limit** on arguments, even if what was typed was within it, since it uses full names and joins each value on with `=`. So 150,000 `-ta` can start a program whose written list is too long to start another. Check for `E2BIG` when you start the process.
+
+## Answer --help
+Help is off unless you turn it on. hosts/c/batch.c does all three of these steps.
+1. Make the table with `argot_Table_with_help`. It takes an `argot_Program`, with the program's name, and an `argot_Command` for each subcommand.
+2. Parse with `argot_parse_argv_with_help`. The `kind` of its `ok` is `argot_Parsed_record` or `argot_Parsed_help`. Drop either with `argot_drop_Parsed`.
+3. For a request, pass its `command` and a width to `argot_help_page`, print the text, and drop it with `argot_drop_Text`. `ARGOT_MAIN_PAGE` and `ARGOT_PAGE_OF(command)` name a page without a request.
+
+These fields only affect the pages. Leave out any that you don't need, so that it's zero.
+
+| Field | Of | What it's for |
+|-|-|-|
+| `description` | the program, a subcommand or an option | text that's filled to the width |
+| `operand_words` | the program or a subcommand | the end of the usage line, such as `FILE...` |
+| `value_word` | an option | what stands for its value, in place of N or TEXT |
+| `is_hidden` | a subcommand or an option | keeping it from being listed, though it's still accepted |
+
+NOTES.md has the rules for asking, and for what a page shows.
 
 ## What it accepts
 | Kind | Given as | Repeated | `--no-NAME` |
@@ -78,22 +98,28 @@ include/argot_main.h has the macros, and the generated dist/c/argot.h describes 
 - A long option may be abbreviated to any start that fits exactly one. Subcommands and choices have to be given in full.
 - If the table has subcommands, the first word that isn't an option has to be one. A global option may come on either side of it, and any other has to follow a subcommand that it belongs to.
 - Operands may come between options, and everything after `--` is one. Values and operands are any bytes but zero.
-- Two options in a conflict can't both differ from their defaults.
+- Two options in a conflict can't both differ from their defaults. **What was typed doesn't count,** so if `--jobs` conflicts with `--serial` and its default is 1, `--jobs=1 --serial` is accepted. To refuse that, make the default unset.
 
 ## What's proved
-**Tables.** `argot_Table_new` keeps every option, subcommand and conflict that it's given, in order. It accepts exactly the tables that meet the rules at the top of src/table.stet. The rest holds for every table that it accepts.
+**Tables.** `argot_Table_new` keeps every option, subcommand and conflict that it's given, in order. It accepts exactly the tables that meet the rules at the top of src/table.stet. So does `argot_Table_with_help`, except that it refuses an option named `help`. The rest holds for every table that either accepts.
 
 **Writing.**
-- A written argument list parses back to the same record, even when values are empty or begin with a dash.
+- A written argument list never asks for help, and parses back to the same record, even when values are empty or begin with a dash.
 - A written list has nothing for an option that has its default, and has no zero byte that would cut an argument short.
 - A record is refused only if a value isn't of its declared type and range, a value or an operand has a zero byte, options conflict, an option is set outside its subcommands, or it doesn't match the table.
 
-**Parsing.**
-- `argot_parse` accepts a list only if each long option in it is a full spelling, or an abbreviation that fits exactly one of the spellings that it competes with (NOTES.md). Spelling such an abbreviation out gives the same record.
-- It accepts exactly the lists that src/grammar.stet and src/meaning.stet describe, and returns the record that they describe. That covers bundles, values in the next argument, `--`, negations, repeats and conflicts. Letters, subcommands and choices have to be exact.
+**Parsing.** `argot_parse` and `argot_parse_with_help` return the same records for the same lists. Only the second returns requests for help.
+- A list is accepted only if each long option in it, up to any request for help, is a full spelling, or an abbreviation that fits exactly one of the spellings that it competes with (NOTES.md). Spelling such an abbreviation out gives the same record or request.
+- Exactly the lists that src/grammar.stet and src/meaning.stet describe are accepted, and give the record or the request that they describe. That covers bundles, values in the next argument, `--`, negations, repeats, conflicts and which page is asked for. Letters, subcommands and choices have to be exact.
 - A parsed record has a value of the declared type and range for every option, has no conflict, and can be written.
 - A parse that looks for a suggestion ends in a refusal, so none is ever applied.
 - If just one of the words on offer begins with what was typed, it's the one that's picked to suggest. Gathering those words, and putting the pick in the problem, are only tested.
+
+**Help.**
+- A table without help never gives a request, and a request is always for a page that the table has.
+- A page is refused just when the table has no help, or doesn't have the subcommand.
+- The step that lists a page's options makes one entry for each unhidden option that's accepted there, and none for any other of the table's. Each such option's name, letter and negation mean that option there, and `--help` means help. The text of the entries is only tested.
+- A page has no control character but its line feeds, and no change of text direction.
 
 **Editing.**
 - An edited record has every edit, made in order, as src/outcome.stet describes, and can be written.
@@ -108,10 +134,11 @@ include/argot_main.h has the macros, and the generated dist/c/argot.h describes 
 The proofs are about the Stet source. They stop at the generated C interface, and assume that the caller passes true sizes and frees each value once.
 
 ## What's checked on every call
-The values that C passes in are tested for bad tags, negative indexes and names that aren't UTF-8, and a bad one aborts. A message is also tested again for unsafe characters, though that's proved never to fail.
+The values that C passes in are tested for bad tags, negative indexes and names that aren't UTF-8, and a bad one aborts. A message, and each line of a page, is also tested again for unsafe characters, though that's proved never to fail.
 
 ## What's only tested
 - That the grammar, and the descriptions of tables and edits, say what this page and NOTES.md say. There are examples of each. The parser is also compared with a separate plain model, on generated lists and tables.
 - Which reason, option and argument a problem names, the wording of its message, and which spelling is suggested for a slip. The messages for a misplaced option and for a conflict are also checked on generated tables.
-- include/argot_main.h and the C callers. test/hosts.sh runs them, under Valgrind if it's installed, and also parses 200,000 arguments against 1,000 options, which takes a second or two if every one is abbreviated.
+- A page's text: its layout, filling and order, the spellings, limits, defaults and conflicts that it prints, and that no line ends in a space. There are examples, and tests/truth.tests reads the pages of generated tables and tries what they say on the parser.
+- include/argot_main.h and the C callers. test/hosts.sh runs them, under Valgrind if it's installed, and also parses 200,000 arguments against 1,000 options, which takes a second or two if every one is abbreviated. It makes a page with a million words and 100,000 conflicts too.
 - This page's build commands and its C example, by slow/readme.sh, which has to be run by hand.

@@ -225,6 +225,17 @@ test "an option that ends up at its default conflicts with nothing" {
   expect parse(["--quiet", "--verbose", "--no-quiet"]) == parse(["--verbose"])
 }
 
+test "a number that's typed as its default passes a conflict, unless the default is unset" {
+  jobs = batch_table().options[index_of("jobs")]
+  conflicts = [Conflict { first: 0, second: 1 }]
+  expect argot.parse(Table([jobs, flag("serial")], [], conflicts), [
+    "--jobs=1", "--serial",
+  ]) succeeds
+
+  strict = Table([Option { ..jobs, default_value: :unset }, flag("serial")], [], conflicts)
+  expect argot.parse(strict, ["--jobs=1", "--serial"]) fails Problem { reason: :conflict, .. }
+}
+
 // ## Suggestions
 
 fn suggestion(argument: Str) -> Text? { refusal([argument]).suggestion }
