@@ -186,6 +186,7 @@ pub fn find_command(table: Table, typed: [u8]) -> Size fails Problem {
 
 // Finds the only spelling that begins with an abbreviation.
 fn expand(table: Table, command: Size?, typed: [u8]) -> Spelling fails Problem {
+  claim if fails problem { problem.is_within(table.options.size, 0) }
   claim if succeeds {
     not typed.is_empty()
       and is_usable(table, command, result)
@@ -312,6 +313,8 @@ fn ambiguous_option(table: Table, typed: [u8], fitting: [Spelling]) -> Problem {
 
 // Refuses a whole name, or that after `no-`, when no option here has that name.
 fn misplaced_spelling(table: Table, command: Size?, typed: [u8]) -> Problem {
+  claim result.is_within(table.options.size, 0)
+
   var owners = List<Size>()
   for spelling in spellings(table, none, typed) {
     if spelling.option() is some(index) and spelling.word(table).bytes == typed {
