@@ -1,8 +1,8 @@
 # Notes
 
 ## Open questions
-- **Is the rest of a bundle read after `-h`?** "Nothing further is read" is taken to cover it, so `-hx`, `-help` and `-h=run` all ask for help, and `-hx run` asks for run's page. `-xh` is refused.
-- **Should a message name what's hidden?** Hiding is taken to affect only the pages. So a hidden option or subcommand is still suggested, and is named when an abbreviation is ambiguous or an option is misplaced.
+- **May a required option have a default?** For now, a table is refused unless each required option is unset by default, or has no items. If `--jobs` were required and 1 by default, the record from `--jobs=1` would have to be written (rule 6) without `--jobs` (rule 2) and still parse back (rule 1), which rule 12 forbids. To allow such tables, rule 2 would need an exception for required options.
+- **Does a value count once it's negated?** `--out=x --no-out` did give a value, but is refused with "--out is required". Its record has no `out`, so it couldn't be written and parsed back (rules 1, 2 and 6). `--no-out --out=x` is accepted.
 
 ## Rules that must always hold
 1. A written argument list never asks for help, and parses back to the same record, even when values are empty or begin with a dash.
@@ -16,6 +16,8 @@
 9. A problem's message is one line that's safe to print, whatever was typed and whatever the table's names are.
 10. A page tells the truth. Each spelling listed under Options is accepted there and means that option, and every unhidden option accepted there is listed once, with its real limits and default.
 11. A page has no unsafe character but its line feeds, and no line that ends in a space.
+12. A program is never handed a parsed record when an option that's required there wasn't given.
+13. A table that requires nothing gets the same answers and pages as it would if no option could be required.
 
 ## Other rules
 - A written list uses full names, as in `--jobs=4`, and never letters or abbreviations, so it keeps its meaning if the table later gains an option.
@@ -31,6 +33,7 @@
 - Negations count as spellings, so `--no` is ambiguous between `--notify` and `--no-color`, and it means `--no-color` if that's the only spelling that it fits. `--no-NAME` for an option that has no negation is refused, even if it's the start of another's.
 - Before the subcommand, an abbreviation competes with every option in the table. After it, it competes with the global options and that subcommand's. The full name of another subcommand's option is refused, and never taken for an abbreviation.
 - An option that's typed in the wrong place is refused with every subcommand that has that spelling or letter. A negation that none of them has is an unknown option.
+- Hiding only affects pages, so a message or a suggestion may name a hidden option or subcommand.
 - A conflict's message says `--no-NAME` for an option that's off, zero or empty.
 - An empty name, as in `--=x`, abbreviates nothing, even if the table has only one option.
 - A word after `--` is an operand, even if it's a subcommand's name.
@@ -38,21 +41,30 @@
 - A name may have control characters. A message shows them as `\xNN`, but a problem's `suggestion` has them as they are.
 - Two options may have the same name or letter only if they share no subcommand.
 - A suggestion is the only word that begins with what was typed, or else the nearest within two slips (one for a word under six bytes, and none under three). Case, and `_` for `-`, don't count as slips.
-- A subcommand is never required, and nor is an option or an operand. The caller checks for those.
+- A subcommand is never required, and nor is an operand. The caller checks for those.
 - The batch runner starts its workers by its own `argv[0]`, looking in PATH if that has no slash. It exits with 1 if one of them can't start, fails or can't write its output. Their lines may mix if they're over 4 KB.
+
+### Required options
+- A number, a text, a choice or a list may be required, with help on or off. A table that requires a flag or a count is refused.
+- Any accepted spelling gives a required option its value, and an empty text is a value. Its negation is still accepted and listed, but gives it none.
+- A global option is required with or without a subcommand, and any other only with a subcommand that it belongs to, even if it's hidden.
+- A missing one is refused with `missing_option` and "--NAME is required". The problem names the first that's missing in the table's order, and has no argument and no suggestion.
+- Any other fault is reported first, including a conflict or a count that's given too often.
+- A record that lacks one is refused in the same way when it's written or edited. So edits that change to a subcommand have to set what it requires.
+- A required option may be in a conflict, which rules out the other option wherever it's required. A table isn't refused for that, even if both are required.
 
 ### Asking for help
 - `--help` and `-h` are global, take no value and have no negation. They're abbreviated, bundled and suggested like any other option, and ask for nothing as an option's value or after `--`.
 - A table with help can't have an option named `help`. If any option has the letter `h`, even a hidden one or another subcommand's, help has no letter.
-- A request is for the subcommand that came before it. If none did, and the next argument is exactly a subcommand's name, it's for that one. Nothing further is read.
-- A fault in an earlier argument is refused, but a conflict or a count that's given too often doesn't stop help.
+- A request is for the subcommand that came before it. If none did, and the next argument is exactly a subcommand's name, it's for that one. Nothing further is read, not even the rest of a bundle, so `-hx`, `-help` and `-h=run` all ask for help.
+- A fault in an earlier argument is refused, but a conflict, a count that's given too often or a missing option doesn't stop help.
 - A problem with `--help` itself names no `option`. The call that only returns records, `argot_parse`, refuses a request with the reason `help_requested`.
 - The batch runner prints the page that was asked for at width 80, starts nothing and exits with 0, or with 1 if it can't write the page. Given no subcommand, it prints the main page as an error and exits with 2. It hides `work`.
 
 ### Pages
 - A page has the usage line, the description, Commands (on the main page), Options and Not together, and leaves out an empty part. The program's operand words replace COMMAND only if the table has no subcommands, hidden or not.
 - Options has the unhidden ones that are accepted there, in the table's order, and then help. Each shows its letter, its name with a word for its value (N or TEXT, unless it has its own), and its negation if it has one.
-- Under an option come its description, its range, its choices or "May be repeated.", and its default, unless that's off, unset, no items or a count of 0.
+- Under an option come its description, "Required." if it is, its range, its choices or "May be repeated.", and its default, unless that's off, unset, no items or a count of 0.
 - Not together has each conflict whose options are both on the page, once, as it was first declared. A flag that's on by default is named by its negation.
 - Descriptions and the lines under an option are filled to the width, which counts the indent, and counts code points after escaping. They break at spaces, and never inside a word or a quoted value. Any width is accepted, and one that's too small gives a word to a line.
 - A description keeps its spaces, except where a line breaks or ends, and one that has only spaces is left out. Each line feed in it begins a new line, and quotation marks in it are ordinary characters.
