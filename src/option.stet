@@ -39,12 +39,20 @@ pub data Option {
   // The subcommands that it belongs to, as indexes into the table's. If there are none, the option
   // is global, and may come before or after any subcommand.
   commands: List<Size> = [],
-  // The rest are only for help pages.
+  // This and the next two are only for help pages.
   description: Text = "",
   // What stands for its value. If this is empty, that's N for a number or a count, or else TEXT.
   value_word: Text = "",
   // Whether pages leave it out. It's parsed and written like any other.
   is_hidden: Bool = false,
+  // Whether it has to be given a value wherever it belongs. It can't then be a flag or a count, and
+  // its default has to be unset, or no items.
+  is_required: Bool = false,
+}
+
+// Whether this is the lack of a value. An empty text is a value.
+pub fn Value.is_absent(self) -> Bool {
+  self is :unset or (self is :list(items) and items.is_empty())
 }
 
 pub fn Option.belongs_to(self, command: Size?) -> Bool {

@@ -77,6 +77,9 @@ pub spec fn is_usable(option: Option, command_count: Int) -> Bool {
     and option.allows(option.default_value)
     and every command in option.commands { command < command_count }
     and (if option.kind is :choice(words) { words.size > 0 and are_words(words) })
+    and (if option.is_required {
+      option.kind is :number(_) | :text | :choice(_) | :list and option.default_value.is_absent()
+    })
 }
 
 pub spec fn are_words(words: [Text]) -> Bool {
@@ -203,6 +206,15 @@ fn option_flaw(option: Option, command_count: Size) -> Str? {
   }
 
   if not option.allows(option.default_value) { return "doesn't allow its own default" }
+  if option.is_required and option.kind is :flag | :count(_) {
+    return "can't be required, since it's a flag or a count"
+  }
+
+  // A written list leaves out a default, and would then be refused for lacking the option.
+  if option.is_required and not option.default_value.is_absent() {
+    return "can't be required and have a default"
+  }
+
   none
 }
 

@@ -91,6 +91,35 @@ test "help has no letter if any option has h" {
   expect Table([]).help_letter() is none
 }
 
+// What's wrong with a table that requires such an option.
+fn flaw_if_required(kind: Kind, default_value: Value) -> Text {
+  options = [flag("a"), Option { name: "x", kind, default_value, is_required: true }]
+  made = Table(options) catch problem {
+    expect problem.reason == :bad_table and problem.option == 1
+    expect Table.with_help(program, options) fails same and same == problem
+    return problem.message.trim_prefix("option 'x' ")
+  }
+
+  expect made.options == options and Table.with_help(program, options).options == options
+  ""
+}
+
+const digit = Bounds { min: 0, max: 9 }
+
+test flaw_if_required {
+  :number(digit), :unset     => ""
+  :text, :unset              => ""
+  :choice(["a"]), :unset     => ""
+  :list, :list([])           => ""
+  :flag, :flag(false)        => "can't be required, since it's a flag or a count"
+  :flag, :flag(true)         => "can't be required, since it's a flag or a count"
+  :count(3), :number(0)      => "can't be required, since it's a flag or a count"
+  :number(digit), :number(0) => "can't be required and have a default"
+  :text, :text([])           => "can't be required and have a default"
+  :choice(["a"]), :choice(0) => "can't be required and have a default"
+  :list, :list([[]])         => "can't be required and have a default"
+}
+
 test accepts {
   :flag, :flag(true)                             => true
   :flag, :unset                                  => false
