@@ -3,7 +3,7 @@
 import ./grammar { reading_of }
 import ./line { HelpRequest, Setting }
 import ./option { Option, Value }
-import ./record { Record, has_no_conflict, settings_of }
+import ./record { Record, has_no_conflict, has_what_is_required, settings_of }
 import ./table { Table }
 
 pub spec fn is_record_for(table: Table, arguments: [[u8]], record: Record) -> Bool {
@@ -13,9 +13,10 @@ pub spec fn is_record_for(table: Table, arguments: [[u8]], record: Record) -> Bo
     and record.command == reading.command
     and record.operands == reading.operands
     and are_values_of(table, reading.settings, record.values)
+    and has_what_is_required(table, record.command, record.values)
 }
 
-// The settings aren't looked at, so no conflict or count can stop help.
+// The settings aren't looked at, so no conflict, count or missing option can stop help.
 pub spec fn is_request_for(table: Table, arguments: [[u8]], request: HelpRequest) -> Bool {
   reading_of(table, arguments) is some(reading)
     and reading.help is not :not_asked

@@ -20,6 +20,8 @@ pub type Reason =
   | bad_record
   // The arguments ask for help, and were given to `parse`, which only returns records.
   | help_requested
+  // A required option has no value.
+  | missing_option
 
 // A text with no line ending, other control character or change of direction.
 pub type Message = Text where is_safe_to_print(it)

@@ -26,6 +26,7 @@ pub spec fn is_valid(table: Table, record: Record) -> Bool {
     }
     and every operand in record.operands { can_be_passed(operand) }
     and has_no_conflict(table, record.values)
+    and has_what_is_required(table, record.command, record.values)
 }
 
 pub spec fn is_valid_value(option: Option, command: Size?, value: Value) -> Bool {
@@ -36,6 +37,12 @@ pub spec fn has_no_conflict(table: Table, values: [Value]) -> Bool {
   values.size == table.options.size and every conflict in table.conflicts {
     values[conflict.first] == table.options[conflict.first].default_value
       or values[conflict.second] == table.options[conflict.second].default_value
+  }
+}
+
+pub spec fn has_what_is_required(table: Table, command: Size?, values: [Value]) -> Bool {
+  values.size == table.options.size and every index, option in table.options {
+    if option.is_required and option.belongs_to(command) { not values[index].is_absent() }
   }
 }
 
@@ -76,7 +83,8 @@ pub fn record_of(table: Table, take line: Line) -> Record fails Problem {
   }
 
   claim every record: Record {
-    if are_values_of(table, (old line).settings, record.values) {
+    if are_values_of(table, (old line).settings, record.values)
+        and has_what_is_required(table, (old line).command, record.values) {
       succeeds and result.values == record.values
     }
   }
@@ -101,6 +109,7 @@ pub fn record_of(table: Table, take line: Line) -> Record fails Problem {
   }
 
   check_conflicts(table, values)
+  check_required(table, line.command, values)
   Record { command: line.command, values, operands: line.operands }
 }
 
@@ -225,6 +234,7 @@ pub fn check_record(table: Table, record: Record) fails Problem {
   for index, value in record.values { check_value(table, record.command, index, value) }
   for operand in record.operands { check_operand(operand) }
   check_conflicts(table, record.values)
+  check_required(table, record.command, record.values)
 }
 
 fn check_shape(table: Table, command: Size?, value_count: Size) fails Problem {
@@ -264,6 +274,17 @@ fn check_conflicts(table: Table, values: [Value]) fails Problem {
       one = spelling_for(first, values[conflict.first])
       other = spelling_for(second, values[conflict.second])
       fail Problem(:conflict, "{other} can't be used with {one}", option: conflict.second)
+    }
+  }
+}
+
+fn check_required(table: Table, command: Size?, values: [Value]) fails Problem {
+  proved require values.size == table.options.size
+  claim succeeds == has_what_is_required(table, command, values)
+
+  for index, option in table.options {
+    if option.is_required and option.belongs_to(command) and values[index].is_absent() {
+      fail Problem(:missing_option, "--{option.name} is required", option: index)
     }
   }
 }

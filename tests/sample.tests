@@ -1,7 +1,7 @@
 // A batch runner's table, and helpers for the tests that use it.
 
 import /argot
-import /src/option { Bounds, Option, Value }
+import /src/option { Bounds, Kind, Option, Value }
 import /src/problem { Problem }
 import /src/record { Record }
 import /src/table { Command, Conflict, Program, Table }
@@ -116,4 +116,33 @@ pub fn host_and_heap() -> List<Option> {
     Option { name: "host", letter: 'h', kind: :text, default_value: :unset },
     Option { ..flag("heap"), is_hidden: true },
   ]
+}
+
+// ## Tables that require something
+
+pub const make = 0
+
+// Its subcommands are `make` and `list`.
+pub fn conv_table(options: [Option] = conv_options()) -> Table {
+  commands = [Command { name: "make" }, Command { name: "list" }]
+  Table.with_help(Program { name: "conv" }, options, commands, [Conflict { first: 3, second: 0 }])
+}
+
+pub fn conv_options() -> List<Option> {
+  [
+    Option { ..flag("quiet"), letter: 'q' },
+    Option {
+      ..required("out", :text),
+      letter: 'o',
+      commands: [make],
+      description: "Where to write.",
+    },
+    Option { ..required("size", :number(Bounds { min: 1, max: 9 })), commands: [make] },
+    Option { name: "tag", kind: :list, default_value: list([]), commands: [make] },
+  ]
+}
+
+pub fn required(name: Str, kind: Kind) -> Option {
+  default_value: Value = if kind is :list { list([]) } else { :unset }
+  Option { name, kind, default_value, is_required: true }
 }

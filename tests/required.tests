@@ -1,0 +1,142 @@
+import /argot
+import /src/edits { Edit, NewValue, edited }
+import /src/line { HelpRequest }
+import /src/option { Option }
+import /src/problem { Problem }
+import /src/record { Record }
+import /src/table { Conflict, Table }
+import ./sample { conv_options, conv_table, flag, list, make, owned, required, text }
+
+const out = 1
+const size = 2
+
+fn parse(arguments: [[u8]]) -> Record { argot.parse(conv_table(), arguments) }
+
+fn missing(name: Str, option: Size) -> Problem {
+  Problem { reason: :missing_option, message: "--{name} is required", option }
+}
+
+fn refusal(table: Table, arguments: [[u8]]) -> Problem? {
+  _ = argot.parse_with_help(table, arguments) catch problem { return problem }
+  none
+}
+
+fn conv_refusal(arguments: [[u8]]) -> Problem? { refusal(conv_table(), arguments) }
+
+test "any spelling gives a required option its value, which may be empty" {
+  record = parse(["make", "-o", "x", "--si", "3", "a"])
+  expect record.values[out] == text("x") and record.values[size] == :number(3)
+  expect record.operands == owned(["a"])
+  expect argot.write(conv_table(), record) == owned(["make", "--out=x", "--size=3", "a"])
+
+  empty = parse(["make", "--size=3", "--out="])
+  expect empty.values[out] == text("")
+  expect argot.write(conv_table(), empty) == owned(["make", "--out=", "--size=3"])
+}
+
+test conv_refusal {
+  ["make", "a"]                           => missing("out", out)
+  ["make", "--size=3", "--", "--out=x"]   => missing("out", out)
+  ["make", "-o", "x"]                     => missing("size", size)
+  ["make", "-o", "--size=3"]              => missing("size", size)
+  ["list"]                                => none
+  ["-q"]                                  => none
+  []                                      => none
+  ["--", "make"]                          => none
+  ["make", "--size=3", "--no-out"]        => missing("out", out)
+  ["make", "--size=3", "-ox", "--no-out"] => missing("out", out)
+  ["make", "--size=3", "--no-out", "-ox"] => none
+}
+
+test "any other fault is reported first" {
+  expect parse(["make", "--size=0"]) fails Problem { reason: :bad_value, option: 2, .. }
+  expect parse(["make", "-q", "--tag=a"]) fails Problem { reason: :conflict, .. }
+  expect parse(["make", "-o"]) fails Problem { reason: :missing_value, .. }
+  expect parse(["make", "--outt=x", "--size=3"]) fails Problem {
+    reason: :unknown_option,
+    suggestion: "--out",
+    ..,
+  }
+
+  verbose = Option { name: "verbose", letter: 'v', kind: :count(1), default_value: :number(0) }
+  expect argot.parse(conv_table(conv_options() + [verbose]), ["make", "-vv"]) fails Problem {
+    reason: :bad_value,
+    option: 4,
+    ..,
+  }
+}
+
+test "a missing option doesn't stop help" {
+  request = argot.Parsed.help(HelpRequest { command: make })
+  expect argot.parse_with_help(conv_table(), ["make", "--help"]) == request
+  expect argot.parse_with_help(conv_table(), ["-h", "make"]) == request
+  expect parse(["make", "--help"]) fails Problem { reason: :help_requested, .. }
+}
+
+fn input_refusal(arguments: [[u8]]) -> Problem? {
+  refusal(Table([Option { ..required("input", :list), is_hidden: true }], ["run"]), arguments)
+}
+
+test input_refusal {
+  ["--input=a", "run"]              => none
+  ["run", "--in", "a", "--in", "b"] => none
+  ["run"]                           => missing("input", 0)
+  []                                => missing("input", 0)
+  ["--input="]                      => none
+  ["--no-input"]                    => missing("input", 0)
+  ["--in=a", "run", "--no-input"]   => missing("input", 0)
+  ["--no-input", "run", "--in=a"]   => none
+}
+
+test "an option isn't required for having the name of another subcommand's" {
+  mode = required("mode", :choice(["", "fast"]))
+  options = [Option { ..mode, commands: [0], is_required: false }, Option { ..mode, commands: [1] }]
+  table = Table(options, ["run", "work"])
+  expect refusal(table, ["run"]) is none and refusal(table, ["work", "--mode="]) is none
+  expect refusal(table, ["work"]) == missing("mode", 1)
+}
+
+test "a required option may be in a conflict" {
+  table = Table([required("a", :text), flag("b")], [], [Conflict { first: 0, second: 1 }])
+  expect refusal(table, ["--a=x"]) is none and refusal(table, ["--b"]) == missing("a", 0)
+  expect refusal(table, ["--a=x", "--b"])?.reason == :conflict
+}
+
+test "the message escapes the name" {
+  expect refusal(Table([required("a\nb", :text)]), []) == missing(`a\x0ab`, 0)
+}
+
+test "conv's table can't require a flag or a count" {
+  var options = conv_options()
+  options[0].is_required = true
+  expect conv_table(options) fails Problem { reason: :bad_table, option: 0, .. }
+
+  count = Option { name: "verbose", kind: :count(3), default_value: :number(0), is_required: true }
+  expect conv_table(conv_options() + [count]) fails Problem { reason: :bad_table, option: 4, .. }
+}
+
+// ## Writing and editing
+
+test "a record that lacks a required option isn't written, since it wouldn't parse back" {
+  var record = parse(["make", "-ox", "--size=3"])
+  record.values[size] = :unset
+  expect argot.write(conv_table(), record) fails problem and problem == missing("size", size)
+
+  record.values[0] = :flag(true)
+  record.values[3] = list(["a"])
+  expect argot.write(conv_table(), record) fails Problem { reason: :conflict, .. }
+}
+
+test "edits have to leave what's required, but may lack it on the way" {
+  table = conv_table()
+  record = parse(["make", "-ox", "--size=3"])
+  set_out = Edit.set(NewValue { option: out, value: text("x") })
+  set_size = Edit.set(NewValue { option: size, value: :number(3) })
+  expect edited(table, record, [:reset(out)]) fails problem and problem == missing("out", out)
+  expect edited(table, record, [:reset(out), set_out]) == record
+  expect edited(table, record, [:set_command(1)]) == parse(["list"])
+
+  expect edited(table, parse(["list"]), [:set_command(make), set_out]) fails lack
+    and lack == missing("size", size)
+  expect edited(table, parse(["list"]), [:set_command(make), set_out, set_size]) == record
+}
