@@ -189,7 +189,18 @@ fn model(declared: Declared, arguments: [Str]) -> Parsed? {
     if [conflict.first, conflict.second].all(i => values[i] != all[i].default_value) { return none }
   }
 
-  :record(Record { command, values, operands })
+  record = Record { command, values, operands }
+  if first_missing(declared, record) is none { :record(record) } else { none }
+}
+
+// A required option has no default, so it has a value unless it's as its negation would leave it.
+fn first_missing(declared: Declared, record: Record) -> Size? {
+  for index, option in declared.options {
+    if not option.is_required or not is_here(option, record.command) { continue }
+    if off_value(option) == record.values[index] { return index }
+  }
+
+  none
 }
 
 // ## The comparison
@@ -477,4 +488,65 @@ test "a conflict's message names the two spellings that were typed" (plan: Plan)
       }
     }
   }
+}
+
+// ## Required options
+
+// Marks the options that may be required, apart from those whose bit is set in `spared`.
+pub fn Declared.requiring(self, spared: u8) -> Declared {
+  var options = @options
+  for index, option in @options {
+    may_be_required = takes_value(option) and off_value(option) == option.default_value
+    options[index].is_required = may_be_required and ((spared >> (index % 8)) & 1) == 0
+  }
+
+  Declared { ..self, options }
+}
+
+fn mentions_of(option: Option) -> List<Text> {
+  name = option.name
+  ["--{name}=1", "--{name}=", "--{name}", "--no-{name}"]
+}
+
+type Picks = List<u8> where it.size <= 40
+
+test "requiring options only refuses the records that lack one, and names the first" (
+  plan: Plan,
+  spared: u8,
+  picks: Picks,
+) {
+  lax = plan.declared()
+  strict = lax.requiring(spared)
+  (lax_table, strict_table) = (lax.table(), strict.table())
+  mentions = lax.options.flat_map(option => mentions_of(option)) + ["x", "--help"]
+  one_each = lax.options.map(option => "--{option.name}=1")
+  for start in ["-"] + lax.commands {
+    var arguments = List<Str>()
+    if start != "-" { arguments.push(start) }
+
+    // An empty list, then one that comes to have all that's required, and then anything.
+    _ = compare_requiring(strict, strict_table, lax_table, arguments)
+    for word in one_each + picks.map(pick => mentions[Int(pick) % mentions.size]) {
+      arguments.push(word)
+      if not compare_requiring(strict, strict_table, lax_table, arguments) { _ = arguments.pop() }
+    }
+  }
+}
+
+// Returns whether the arguments give a record where nothing is required.
+fn compare_requiring(strict: Declared, table: Table, lax_table: Table, arguments: [Str]) -> Bool {
+  _ = compare(strict, table, arguments)
+  problem = problem_with(table, arguments)
+  record = argot.parse(lax_table, arguments.map(argument => argument.bytes)) catch _ {
+    expect problem == problem_with(lax_table, arguments)
+    return false
+  }
+
+  expect problem == first_missing(strict, record).map(option => Problem {
+    reason: :missing_option,
+    message: "--{strict.options[option].name} is required",
+    option,
+  })
+
+  true
 }
