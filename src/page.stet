@@ -126,6 +126,7 @@ fn add_option(edit page: Page, option: Option) {
   proved require option.allows(option.default_value)
 
   add_entry(edit page, heading(option), option.description)
+  if option.is_required { page.add_line(detail_indent + "Required.") }
   if limit_words(option) is some(words) { page.add_words(detail_indent, words) }
   if default_words(option) is some(words) {
     page.add_words(detail_indent, words_of("Default:") + words)

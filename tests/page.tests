@@ -2,7 +2,9 @@ import /src/option { Bounds, Option }
 import /src/page { help_page }
 import /src/problem { Problem }
 import /src/table { Command, Conflict, Program, Table }
-import ./sample { flag, host_and_heap, list, run, runner_table, text, with_help, work }
+import ./sample {
+  conv_table, flag, host_and_heap, list, make, required, run, runner_table, text, with_help, work,
+}
 
 test "the main page has the subcommands and the global options" {
   expect help_page(runner_table(), none, 80) == """
@@ -215,4 +217,34 @@ test "a value's word is shown only where there's a value" {
   expect entry(named, 80) == "--a, --no-a"
   expect entry(Option { ..named, kind: :count(1), default_value: :number(0) }, 80)
     == `--a[=A\x0aB], --no-a|From 0 to 1.`
+}
+
+test "Required comes after an option's description, and before its other lines" {
+  expect help_page(conv_table(), make, 80) == """
+    Usage: conv make [OPTION]...
+
+    Options:
+      -q, --quiet, --no-quiet
+      -o, --out=TEXT, --no-out
+          Where to write.
+          Required.
+      --size=N, --no-size
+          Required.
+          From 1 to 9.
+      --tag=TEXT, --no-tag
+          May be repeated.
+      -h, --help
+          Show this help.
+
+    Not together:
+      --tag and --quiet
+
+    """
+  expect not help_page(conv_table(), each(none, some(1)), 80).contains("Required")
+}
+
+test "a global option is required on the main page too, unless it's hidden" {
+  options = [required("in", :list), Option { ..required("key", :text), is_hidden: true }]
+  page = help_page(with_help(options), none, each(0, 80))
+  expect page.contains("--no-in\n      Required.\n      May") and page.count("Required") == 1
 }

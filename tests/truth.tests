@@ -14,7 +14,10 @@ import ./sample { list, text }
 data Place { table: Table, command: Size?, page: Text }
 
 fn places(plan: Plan) -> List<Place> {
-  table = Plan { ..plan, has_help: true }.declared().table()
+  places_in(Plan { ..plan, has_help: true }.declared().table())
+}
+
+fn places_in(table: Table) -> List<Place> {
   var commands: List<Size?> = [none]
   for index, _ in table.commands { commands.push(index) }
   commands.map(command => Place { table, command, page: help_page(table, command, 80) })
@@ -168,6 +171,26 @@ test "a page lists each unhidden option that's accepted there, as the parser tak
       place.check_spellings(entry, listed[at])
       place.check_limits(entry, listed[at])
       place.check_default(entry, listed[at])
+    }
+  }
+}
+
+test "a page says Required of just the options that can't be left out, and is otherwise the same" (
+  plan: Plan,
+  spared: u8,
+) {
+  lax = Plan { ..plan, has_help: true, conflicts: [] }.declared()
+  lax_places = places_in(lax.table())
+  for at, place in places_in(lax.requiring(spared).table()) {
+    expect place.page.replace("      Required.\n", "") == lax_places[at].page
+
+    options = lax_places[at].accepted().map(index => lax.options[index])
+    entries = place.entries()
+    for position, listed in options.filter(option => not option.is_hidden) {
+      others = options.filter(option => option != listed).map(option => changing(option))
+      expect place.record(others + [changing(listed)]) is not none
+      is_needed = place.record(others) is none
+      expect entries[position].details.find("Required.") == if is_needed { some(0) } else { none }
     }
   }
 }
