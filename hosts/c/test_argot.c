@@ -200,6 +200,25 @@ static void test_help_on(void) {
   argot_drop_Table(&made.ok);
 }
 
+static void test_required(void) {
+  argot_Option rows[] = {options[QUIET], options[LOG]};
+  rows[1].is_required = true;
+  argot_TableOrProblem made = argot_Table_new((argot_OptionSlice)ARGOT_ALL(rows), (argot_TextSlice){0},
+                                              (argot_ConflictSlice){0});
+  EXPECT(made.kind == argot_TableOrProblem_ok);
+
+  argot_Record record = accepted(PARSE(&made.ok, "--lo", ""));
+  expect_written(&made.ok, &record, (char *[]){"test", "--log=", NULL});
+  argot_drop_Record(&record);
+
+  argot_Problem problem = refused(PARSE(&made.ok, "--quiet"));
+  EXPECT(problem.reason == argot_Reason_missing_option && EQUALS(problem.message, "--log is required"));
+  EXPECT(problem.option.is_some && problem.option.value == 1);
+  EXPECT(!problem.argument.is_some && !problem.suggestion.is_some);
+  argot_drop_Problem(&problem);
+  argot_drop_Table(&made.ok);
+}
+
 int main(void) {
   argot_TableOrProblem made =
     argot_Table_new((argot_OptionSlice)ARGOT_ALL(options), (argot_TextSlice)ARGOT_ALL(commands),
@@ -215,6 +234,7 @@ int main(void) {
   test_bad_table();
   test_help_off(&made.ok);
   test_help_on();
+  test_required();
 
   argot_drop_Table(&made.ok);
   puts("The C tests passed.");

@@ -107,6 +107,25 @@ static void test_help(void) {
   argot_drop_Table(&made.ok);
 }
 
+// Every list is required.
+static void test_required(void) {
+  for (int i = 1; i < OPTION_COUNT; i++) options[i].is_required = true;
+  argot_TableOrProblem made =
+    argot_Table_new((argot_OptionSlice)ARGOT_ALL(options), (argot_TextSlice){0}, (argot_ConflictSlice){0});
+  EXPECT(made.kind == argot_TableOrProblem_ok);
+  lap("a table of required options");
+
+  test_many_arguments(&made.ok, "--o%03d-items=x");
+
+  argv[ARGUMENT_COUNT] = "--no-o999-items";
+  argot_Problem problem = refused(argot_parse_argv(&made.ok, ARGUMENT_COUNT + 1, argv));
+  EXPECT(problem.reason == argot_Reason_missing_option && problem.option.value == OPTION_COUNT - 1);
+  argot_drop_Problem(&problem);
+  lap("the last one missing");
+
+  argot_drop_Table(&made.ok);
+}
+
 int main(void) {
   argot_Table table = make_table();
   lap("the table");
@@ -118,4 +137,5 @@ int main(void) {
   argot_drop_Table(&table);
 
   test_help();
+  test_required();
 }
