@@ -93,6 +93,35 @@ spec fn is_as_declared(option: Option, value: Value) -> Bool {
   }
 }
 
+// **Required options.** A program is never handed a record in which one has no value, and the value
+// comes from the arguments.
+pub proof fn never_lacks_what_is_required(table: Table, arguments: [[u8]], index: Size) {
+  require index < table.options.size, table.options[index].is_required
+
+  claim if parse_with_help(table, arguments) returns :record(record)
+      and table.options[index].belongs_to(record.command) {
+    is_something(record.values[index])
+      and grammar.reading_of(table, arguments) is some(reading)
+      and any setting in reading.settings { setting.option == index }
+  }
+}
+
+// Nor is a worker ever started without one.
+pub proof fn writes_what_is_required(table: Table, record: Record, index: Size) {
+  require index < table.options.size, table.options[index].is_required
+  require table.options[index].belongs_to(record.command)
+
+  claim if write(table, record) returns _ { is_something(record.values[index]) }
+}
+
+spec fn is_something(value: Value) -> Bool {
+  match value {
+    :unset => false
+    :list(items) => items.size > 0
+    :flag(_) | :number(_) | :text(_) | :choice(_) => true
+  }
+}
+
 // **Edits.** A worker doesn't lose an option or an operand that no edit was about.
 pub proof fn keeps_unedited_option(table: Table, record: Record, edits: [Edit], index: Size) {
   require index < table.options.size
@@ -132,6 +161,10 @@ spec fn has_no_zero_byte(value: Value) -> Bool {
     :list(items) => every item in items { not item.has(0) }
     else => true
   }
+}
+
+pub proof fn is_absent_only_if_unset_or_without_items(value: Value) {
+  claim value.is_absent() == not is_something(value)
 }
 
 pub proof fn passes_any_byte_but_zero(bytes: [u8]) {

@@ -4,6 +4,7 @@
 import /argot { parse, parse_with_help }
 import ./grammar { Reading, after_long, reading_of, spelling_of, stays_refused }
 import ./lookup { Spelling, fits, fits_only, full_word, is_in_full, is_rival, is_whole_name, means }
+import ./reader { read_arguments }
 import ./table { Table }
 
 // Whether the argument at `at` is a long option, and not a value or an operand that looks like one.
@@ -115,6 +116,11 @@ pub proof fn applies_after_a_whole_list(table: Table, arguments: [[u8]], at: Siz
   require every argument in arguments[..at] { argument != "--" }
 
   claim if parse(table, arguments[..at]) returns before {
+    is_long_option(table, arguments, at, before.command, arguments[at][2..].cut('=').0)
+  }
+
+  // That holds too if a required option is still to come, which the reader doesn't look for.
+  claim if read_arguments(table, arguments[..at]) returns :line(before) {
     is_long_option(table, arguments, at, before.command, arguments[at][2..].cut('=').0)
   }
 

@@ -264,6 +264,7 @@ fn check_value(table: Table, command: Size?, index: Size, value: Value) fails Pr
 
 fn check_conflicts(table: Table, values: [Value]) fails Problem {
   proved require values.size == table.options.size
+  claim if fails problem { problem.is_within(table.options.size, 0) }
   claim succeeds == has_no_conflict(table, values)
 
   for conflict in table.conflicts {
@@ -280,6 +281,7 @@ fn check_conflicts(table: Table, values: [Value]) fails Problem {
 
 fn check_required(table: Table, command: Size?, values: [Value]) fails Problem {
   proved require values.size == table.options.size
+  claim if fails problem { problem.is_within(table.options.size, 0) }
   claim succeeds == has_what_is_required(table, command, values)
 
   for index, option in table.options {
