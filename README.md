@@ -63,11 +63,16 @@ int main(int argc, char *argv[]) {
 
 include/argot_main.h has the macros, and the generated dist/c/argot.h describes each type and call.
 - A record has the subcommand, the operands, and one value for each option in the table's order. Its strings have a size, and no zero byte at the end.
-- A problem has a reason, a message and sometimes a suggestion. It says which option and argument it's about, where there is just one. A conflict, or a count that's given too often, is found after the whole list is read, and has no argument.
+- A problem has a reason, a message and sometimes a suggestion. It says which option and argument it's about, where there is just one. A conflict, a count that's given too often or a missing option is found after the whole list is read, and has no argument.
 - Drop each `ok` or `failed` once. Change a record's strings and lists with `argot_edited`. Its numbers, flags and choices may also be assigned in place, as whole values: `record.values.data[JOBS] = (argot_Value)ARGOT_NUMBER(4)`.
 - If an option's default is unset, test its value's `kind` before you read it. An unset value's `.number` or `.choice` means nothing, and assigning only that leaves the option unset.
 - A call aborts if memory runs out, or if C passes a value that its type can't hold, such as a negative index or a name that isn't UTF-8.
 - **A written list can outgrow the system's limit** on arguments, even if what was typed was within it, since it uses full names and joins each value on with `=`. So 150,000 `-ta` can start a program whose written list is too long to start another. Check for `E2BIG` when you start the process.
+
+## Require an option
+Set `.is_required = true` on a number, a text, a choice or a list, with help on or off. **It can't have a default,** so use `ARGOT_UNSET`, or `ARGOT_EMPTY_LIST` for a list, or the table is refused.
+
+An argument list that leaves it without a value is refused with `argot_Reason_missing_option` and a message such as "--out is required". So is a record that lacks it, when it's written or edited. A subcommand's option is only required with that subcommand, and may be unset in any other record. A help page says "Required." under it.
 
 ## Answer --help
 Help is off unless you turn it on. hosts/c/batch.c does all three of these steps.
@@ -106,12 +111,14 @@ NOTES.md has the rules for asking, and for what a page shows.
 **Writing.**
 - A written argument list never asks for help, and parses back to the same record, even when values are empty or begin with a dash.
 - A written list has nothing for an option that has its default, and has no zero byte that would cut an argument short.
-- A record is refused only if a value isn't of its declared type and range, a value or an operand has a zero byte, options conflict, an option is set outside its subcommands, or it doesn't match the table.
+- A record is never written if an option that's required there is unset, or has no items.
+- A record is refused only if a value isn't of its declared type and range, a value or an operand has a zero byte, options conflict, a required option has no value, an option is set outside its subcommands, or it doesn't match the table.
 
 **Parsing.** `argot_parse` and `argot_parse_with_help` return the same records for the same lists. Only the second returns requests for help.
 - A list is accepted only if each long option in it, up to any request for help, is a full spelling, or an abbreviation that fits exactly one of the spellings that it competes with (NOTES.md). Spelling such an abbreviation out gives the same record or request.
-- Exactly the lists that src/grammar.stet and src/meaning.stet describe are accepted, and give the record or the request that they describe. That covers bundles, values in the next argument, `--`, negations, repeats, conflicts and which page is asked for. Letters, subcommands and choices have to be exact.
+- Exactly the lists that src/grammar.stet and src/meaning.stet describe are accepted, and give the record or the request that they describe. That covers bundles, values in the next argument, `--`, negations, repeats, conflicts, required options and which page is asked for. Letters, subcommands and choices have to be exact.
 - A parsed record has a value of the declared type and range for every option, has no conflict, and can be written.
+- In a parsed record, each option that's required there was given in the arguments, and is set, or has an item. A missing option never stops a request for help.
 - A parse that looks for a suggestion ends in a refusal, so none is ever applied.
 - If just one of the words on offer begins with what was typed, it's the one that's picked to suggest. Gathering those words, and putting the pick in the problem, are only tested.
 
@@ -138,7 +145,7 @@ The values that C passes in are tested for bad tags, negative indexes and names 
 
 ## What's only tested
 - That the grammar, and the descriptions of tables and edits, say what this page and NOTES.md say. There are examples of each. The parser is also compared with a separate plain model, on generated lists and tables.
-- Which reason, option and argument a problem names, the wording of its message, and which spelling is suggested for a slip. The messages for a misplaced option and for a conflict are also checked on generated tables.
-- A page's text: its layout, filling and order, the spellings, limits, defaults and conflicts that it prints, and that no line ends in a space. There are examples, and tests/truth.tests reads the pages of generated tables and tries what they say on the parser.
+- Which reason, option and argument a problem names, the wording of its message, and which spelling is suggested for a slip. The messages for a misplaced option, a conflict and a missing option are also checked on generated tables. So is the rule that a missing option is reported after any other fault, and is the first in the table.
+- A page's text: its layout, filling and order, the spellings, limits, defaults, conflicts and "Required." lines that it prints, and that no line ends in a space. There are examples, and tests/truth.tests reads the pages of generated tables and tries what they say on the parser.
 - include/argot_main.h and the C callers. test/hosts.sh runs them, under Valgrind if it's installed, and also parses 200,000 arguments against 1,000 options, which takes a second or two if every one is abbreviated. It makes a page with a million words and 100,000 conflicts too.
 - This page's build commands and its C example, by slow/readme.sh, which has to be run by hand.
