@@ -110,22 +110,22 @@ NOTES.md has the rules for asking, and for what a page shows.
 
 **Writing.**
 - A written argument list never asks for help, and parses back to the same record, even when values are empty or begin with a dash.
-- A written list has nothing for an option that has its default, and has no zero byte that would cut an argument short.
-- A record is never written if an option that's required there is unset, or has no items.
-- A record is refused only if a value isn't of its declared type and range, a value or an operand has a zero byte, options conflict, a required option has no value, an option is set outside its subcommands, or it doesn't match the table.
+- It leaves out each option that has its default, and has no zero byte that would cut an argument short.
+- A record is never written if a required option is unset or has no items, unless that option is only for other subcommands.
+- A record is refused only if a value isn't of its declared type and range, a value or an operand has a zero byte, options conflict, a required option has no value, an option is set outside its subcommands, or the record's subcommand or number of values doesn't fit the table.
 
-**Parsing.** `argot_parse` and `argot_parse_with_help` return the same records for the same lists. Only the second returns requests for help.
-- A list is accepted only if each long option in it, up to any request for help, is a full spelling, or an abbreviation that fits exactly one of the spellings that it competes with (NOTES.md). Spelling such an abbreviation out gives the same record or request.
-- Exactly the lists that src/grammar.stet and src/meaning.stet describe are accepted, and give the record or the request that they describe. That covers bundles, values in the next argument, `--`, negations, repeats, conflicts, required options and which page is asked for. Letters, subcommands and choices have to be exact.
+**Parsing.** `argot_parse` and `argot_parse_with_help` return the same records for the same arguments. Only the second returns requests for help.
+- An abbreviation is accepted only if it fits exactly one spelling, and then means the same as that spelling in full. A negation counts as a spelling, and after a subcommand, the other subcommands' options don't count. A full name is never taken for an abbreviation.
+- The parser accepts exactly the argument lists that src/grammar.stet and src/meaning.stet describe, and returns the record or the request that they describe. That covers bundles, values in the next argument, `--`, negations, repeats, conflicts, required options and which page is asked for. Letters, subcommands and choices have to be exact.
 - A parsed record has a value of the declared type and range for every option, has no conflict, and can be written.
-- In a parsed record, each option that's required there was given in the arguments, and is set, or has an item. A missing option never stops a request for help.
-- A parse that looks for a suggestion ends in a refusal, so none is ever applied.
-- If just one of the words on offer begins with what was typed, it's the one that's picked to suggest. Gathering those words, and putting the pick in the problem, are only tested.
+- In a parsed record, each required option has a value that was given in the arguments, unless that option is only for other subcommands. A missing option never stops a request for help.
+- A suggested spelling is never applied. A parse that looks for one always ends in a refusal.
+- If just one candidate begins with what was typed, it's picked as the suggestion. Finding the candidates, and putting the pick in the problem, are only tested.
 
 **Help.**
-- A table without help never gives a request, and a request is always for a page that the table has.
+- A table without help never gives a request for help, and a request is always for a page that the table has.
 - A page is refused just when the table has no help, or doesn't have the subcommand.
-- The step that lists a page's options makes one entry for each unhidden option that's accepted there, and none for any other of the table's. Each such option's name, letter and negation mean that option there, and `--help` means help. The text of the entries is only tested.
+- The options chosen for a subcommand's page, or the main page, are exactly the unhidden ones that are accepted there. The parser takes each one's name, letter and negation to mean that option, and `--help` to mean help. That the page you get is for the subcommand you asked for, and prints those options correctly, is only tested.
 - A page has no control character but its line feeds, and no change of text direction.
 
 **Editing.**
@@ -135,13 +135,13 @@ NOTES.md has the rules for asking, and for what a page shows.
 
 **Every call.**
 - A problem's message has no line ending, other control character or change of text direction, whatever was typed and whatever the table's names are. That doesn't cover its `suggestion` field, which has the table's word as it is.
-- A problem's `option` is an index into the options, and its `argument` is one into the list that was parsed.
-- Each call ends, and none panics, apart from the aborts that are listed above. Nothing is proved about how long it takes.
+- If a problem has an `option` or an `argument`, that index is within the table's options or the list that was parsed.
+- Each call ends, and none crashes unless memory runs out or C passes a value that its type can't hold. Nothing is proved about how long it takes.
 
 The proofs are about the Stet source. They stop at the generated C interface, and assume that the caller passes true sizes and frees each value once.
 
 ## What's checked on every call
-The values that C passes in are tested for bad tags, negative indexes and names that aren't UTF-8, and a bad one aborts. A message, and each line of a page, is also tested again for unsafe characters, though that's proved never to fail.
+The values that C passes in are tested for bad tags, negative indexes, and names or descriptions that aren't UTF-8, and a bad one aborts. A message, and each line of a page, is also tested again for unsafe characters, though that's proved never to fail.
 
 ## What's only tested
 - That the grammar, and the descriptions of tables and edits, say what this page and NOTES.md say. There are examples of each. The parser is also compared with a separate plain model, on generated lists and tables.
