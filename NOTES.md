@@ -1,8 +1,7 @@
 # Notes
 
 ## Open questions
-- **May a required option have a default?** For now, a table is refused unless each required option is unset by default, or has no items. If `--jobs` were required and 1 by default, the record from `--jobs=1` would have to be written (rule 6) without `--jobs` (rule 2) and still parse back (rule 1), which rule 12 forbids. To allow such tables, rule 2 would need an exception for required options.
-- **Does a value count once it's negated?** `--out=x --no-out` did give a value, but is refused with "--out is required". Its record has no `out`, so it couldn't be written and parsed back (rules 1, 2 and 6). `--no-out --out=x` is accepted.
+None.
 
 ## Rules that must always hold
 1. A written argument list never asks for help, and parses back to the same record, even when values are empty or begin with a dash.
@@ -45,8 +44,8 @@
 - The batch runner starts its workers by its own `argv[0]`, looking in PATH if that has no slash. It exits with 1 if one of them can't start, fails or can't write its output. Their lines may mix if they're over 4 KB.
 
 ### Required options
-- A number, a text, a choice or a list may be required, with help on or off. A table that requires a flag or a count is refused.
-- Any accepted spelling gives a required option its value, and an empty text is a value. Its negation is still accepted and listed, but gives it none.
+- A number, a text, a choice or a list may be required, with help on or off. A table that requires a flag or a count is refused. So is one whose required option has a default, since a written list would leave it out.
+- Any accepted spelling gives a required option its value, and an empty text is a value. Its negation is still accepted and listed, but leaves it with none. So `--out=x --no-out` is refused as missing, and `--no-out --out=x` is accepted.
 - A global option is required with or without a subcommand, and any other only with a subcommand that it belongs to, even if it's hidden.
 - A missing one is refused with `missing_option` and "--NAME is required". The problem names the first that's missing in the table's order, and has no argument and no suggestion.
 - Any other fault is reported first, including a conflict or a count that's given too often.
