@@ -4,7 +4,7 @@ import /src/line { HelpRequest }
 import /src/option { Option }
 import /src/problem { Problem }
 import /src/record { Record }
-import /src/table { Conflict, Table }
+import /src/table { Command, Conflict, Program, Table }
 import ./sample { conv_options, conv_table, flag, list, make, owned, required, text }
 
 const out = 1
@@ -96,12 +96,6 @@ test "an option isn't required for having the name of another subcommand's" {
   expect refusal(table, ["work"]) == missing("mode", 1)
 }
 
-test "a required option may be in a conflict" {
-  table = Table([required("a", :text), flag("b")], [], [Conflict { first: 0, second: 1 }])
-  expect refusal(table, ["--a=x"]) is none and refusal(table, ["--b"]) == missing("a", 0)
-  expect refusal(table, ["--a=x", "--b"])?.reason == :conflict
-}
-
 test "the message escapes the name" {
   expect refusal(Table([required("a\nb", :text)]), []) == missing(`a\x0ab`, 0)
 }
@@ -113,6 +107,48 @@ test "conv's table can't require a flag or a count" {
 
   count = Option { name: "verbose", kind: :count(3), default_value: :number(0), is_required: true }
   expect conv_table(conv_options() + [count]) fails Problem { reason: :bad_table, option: 4, .. }
+}
+
+// ## Conflicts
+
+// Why a table is refused, which has to be the same with help on and off.
+fn table_refusal(options: [Option], first: Size, second: Size) -> Problem? {
+  conflicts = [Conflict { first, second }]
+  commands = [Command { name: "make" }, Command { name: "list" }]
+  _ = Table.with_help(Program { name: "x" }, options, commands, conflicts) catch problem {
+    expect Table(options, ["make", "list"], conflicts) fails same and same == problem
+    return problem
+  }
+
+  expect Table(options, ["make", "list"], conflicts) succeeds
+  none
+}
+
+fn in_conflict(name: Str, option: Size) -> Problem {
+  message = "option '{name}' can't be required and in a conflict"
+  Problem { reason: :bad_table, message, option }
+}
+
+test "a required option can't be in a conflict, whatever the subcommands" {
+  var options = [flag("stdout"), required("out", :text)]
+  if each(false, true) {
+    options[0].commands = [1]
+    options[1].commands = [make]
+  }
+
+  (first, second) = each((0, 1), (1, 0))
+  expect table_refusal(options, first, second) == in_conflict("out", 1)
+
+  options[1].is_required = false
+  expect table_refusal(options, first, second) is none
+}
+
+test "of two required options in a conflict, the first in the table is named" {
+  expect table_refusal([required("a", :text), required("b", :text)], 1, 0) == in_conflict("a", 0)
+}
+
+test "a table that requires one option may have a conflict between others" {
+  expect table_refusal([required("out", :text), flag("quiet"), flag("loud")], 1, 2) is none
 }
 
 // ## Writing and editing
