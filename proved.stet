@@ -114,6 +114,22 @@ pub proof fn writes_what_is_required(table: Table, record: Record, index: Size) 
   claim if write(table, record) returns _ { is_something(record.values[index]) }
 }
 
+// No required option rules out another. Whatever values the required ones are given, any one other
+// option can be given a value too, and there's an argument list that says so.
+pub proof fn requiring_rules_nothing_out(table: Table, record: Record, chosen: Size) {
+  require if record.command is some(command) { command < table.commands.size }
+  require record.values.size == table.options.size, record.operands.is_empty()
+  require every index, option in table.options {
+    if option.belongs_to(record.command) and (option.is_required or index == chosen) {
+      option.allows(record.values[index]) and is_something(record.values[index])
+    } else {
+      record.values[index] == option.default_value
+    }
+  }
+
+  claim write(table, record) succeeds
+}
+
 spec fn is_something(value: Value) -> Bool {
   match value {
     :unset => false
