@@ -17,6 +17,7 @@ None.
 11. A page has no unsafe character but its line feeds, and no line that ends in a space.
 12. A program is never handed a parsed record when an option that's required there wasn't given.
 13. A table that requires nothing gets the same answers and pages as it would if no option could be required.
+14. In an accepted table, no required option rules out another option.
 
 ## Other rules
 - A written list uses full names, as in `--jobs=4`, and never letters or abbreviations, so it keeps its meaning if the table later gains an option.
@@ -50,7 +51,7 @@ None.
 - A missing one is refused with `missing_option` and "--NAME is required". The problem names the first that's missing in the table's order, and has no argument and no suggestion.
 - Any other fault is reported first, including a conflict or a count that's given too often.
 - A record that lacks one is refused in the same way when it's written or edited. So edits that change to a subcommand have to set what it requires.
-- A required option may be in a conflict, which rules out the other option wherever it's required. A table isn't refused for that, even if both are required.
+- A table in which a required option is in a conflict is refused with `bad_table` and "option 'NAME' can't be required and in a conflict", even if the two share no subcommand. The problem names the first such option in the table's order.
 
 ### Asking for help
 - `--help` and `-h` are global, take no value and have no negation. They're abbreviated, bundled and suggested like any other option, and ask for nothing as an option's value or after `--`.

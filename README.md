@@ -72,6 +72,8 @@ include/argot_main.h has the macros, and the generated dist/c/argot.h describes 
 ## Require an option
 Set `.is_required = true` on a number, a text, a choice or a list, with help on or off. **It can't have a default,** so use `ARGOT_UNSET`, or `ARGOT_EMPTY_LIST` for a list, or the table is refused.
 
+**It can't be in a conflict** either, since the other option could never be used. For one or the other, such as `--out` or `--stdout`, put them in a conflict, require neither, and check in the record that one was given.
+
 An argument list that leaves it without a value is refused with `argot_Reason_missing_option` and a message such as "--out is required". So is a record that lacks it, when it's written or edited. A subcommand's option is only required with that subcommand, and may be unset in any other record. A help page says "Required." under it.
 
 ## Answer --help
@@ -107,6 +109,8 @@ NOTES.md has the rules for asking, and for what a page shows.
 
 ## What's proved
 **Tables.** `argot_Table_new` keeps every option, subcommand and conflict that it's given, in order. It accepts exactly the tables that meet the rules at the top of src/table.stet. So does `argot_Table_with_help`, except that it refuses an option named `help`. The rest holds for every table that either accepts.
+
+No required option rules out another option. Whatever values the required ones have, any one other option that belongs there can be given any value that it allows, in a list that parses.
 
 **Writing.**
 - A written argument list never asks for help, and parses back to the same record, even when values are empty or begin with a dash.
@@ -145,7 +149,7 @@ The values that C passes in are tested for bad tags, negative indexes, and names
 
 ## What's only tested
 - That the grammar, and the descriptions of tables and edits, say what this page and NOTES.md say. There are examples of each. The parser is also compared with a separate plain model, on generated lists and tables.
-- Which reason, option and argument a problem names, the wording of its message, and which spelling is suggested for a slip. The messages for a misplaced option, a conflict and a missing option are also checked on generated tables. So is the rule that a missing option is reported after any other fault, and is the first in the table.
+- Which reason, option and argument a problem names, the wording of its message, and which spelling is suggested for a slip. The messages for a misplaced option, a conflict and a missing option are also checked on generated tables. So is the rule that a missing option is reported after any other fault, and is the first in the table, and which required option a table is refused for when several are in conflicts.
 - A page's text: its layout, filling and order, the spellings, limits, defaults, conflicts and "Required." lines that it prints, and that no line ends in a space. There are examples, and tests/truth.tests reads the pages of generated tables and tries what they say on the parser.
 - include/argot_main.h and the C callers. test/hosts.sh runs them, under Valgrind if it's installed, and also parses 200,000 arguments against 1,000 options, which takes a second or two if every one is abbreviated. It makes a page with a million words and 100,000 conflicts too.
 - This page's build commands and its C example, by slow/readme.sh, which has to be run by hand.

@@ -121,7 +121,8 @@ pub proof fn requiring_rules_nothing_out(table: Table, record: Record, chosen: S
   require record.values.size == table.options.size, record.operands.is_empty()
   require every index, option in table.options {
     if option.belongs_to(record.command) and (option.is_required or index == chosen) {
-      option.allows(record.values[index]) and is_something(record.values[index])
+      option.allows(record.values[index])
+        and (if option.is_required { is_something(record.values[index]) })
     } else {
       record.values[index] == option.default_value
     }

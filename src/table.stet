@@ -36,7 +36,7 @@ pub type Table {
 }
   claim are_commands(@commands)
   claim are_options(@options, @commands.size)
-  claim are_conflicts(@conflicts, @options.size)
+  claim are_conflicts(@conflicts, @options)
   claim if @help is some(help) { is_help_for(help, @options, @commands) }
 
 pub spec fn are_commands(commands: [Text]) -> Bool {
@@ -51,9 +51,12 @@ pub spec fn are_options(options: [Option], command_count: Int) -> Bool {
   }
 }
 
-pub spec fn are_conflicts(conflicts: [Conflict], option_count: Int) -> Bool {
+pub spec fn are_conflicts(conflicts: [Conflict], options: [Option]) -> Bool {
   every conflict in conflicts {
-    conflict.first != conflict.second and max(conflict.first, conflict.second) < option_count
+    conflict.first != conflict.second
+      and max(conflict.first, conflict.second) < options.size
+      and not options[conflict.first].is_required
+      and not options[conflict.second].is_required
   }
 }
 
@@ -101,17 +104,14 @@ export fn Table.new(options: [Option], commands: [Text] = [], conflicts: [Confli
   claim succeeds
     == (are_commands(commands)
       and are_options(options, commands.size)
-      and are_conflicts(conflicts, options.size))
+      and are_conflicts(conflicts, options))
 
   claim if fails problem { problem.is_within(options.size, 0) }
   claim terminates
 
   check_commands(commands)
   check_options(options, commands.size)
-  if not conflicts.all(conflict => conflict.is_within(options.size)) {
-    fail bad_table("a conflict needs two different options that are in the table")
-  }
-
+  check_conflicts(conflicts, options)
   Table { options, commands, conflicts }
 }
 
@@ -133,7 +133,7 @@ export fn Table.with_help(
   claim succeeds
     == (are_commands(commands.map(command => command.name))
       and are_options(options, commands.size)
-      and are_conflicts(conflicts, options.size)
+      and are_conflicts(conflicts, options)
       and every option in options { option.name != "help" })
 
   claim if fails problem { problem.is_within(options.size, 0) }
@@ -172,6 +172,21 @@ fn check_options(options: [Option], command_count: Size) fails Problem {
     if options[..index].any(earlier => clash(earlier, option)) {
       fail bad_option(index, option, "has the name or the letter of an earlier option")
     }
+  }
+}
+
+fn check_conflicts(conflicts: [Conflict], options: [Option]) fails Problem {
+  claim succeeds == are_conflicts(conflicts, options)
+
+  if not conflicts.all(conflict => conflict.is_within(options.size)) {
+    fail bad_table("a conflict needs two different options that are in the table")
+  }
+
+  // A required option always differs from its default, so the other one could never be used.
+  firsts = conflicts.map(conflict => conflict.first).filter(index => options[index].is_required)
+  seconds = conflicts.map(conflict => conflict.second).filter(index => options[index].is_required)
+  if (firsts + seconds).min() is some(index) {
+    fail bad_option(index, options[index], "can't be required and in a conflict")
   }
 }
 

@@ -492,15 +492,39 @@ test "a conflict's message names the two spellings that were typed" (plan: Plan)
 
 // ## Required options
 
+fn Declared.is_in_conflict(self, index: Size) -> Bool {
+  @conflicts.any(conflict => conflict.first == index or conflict.second == index)
+}
+
 // Marks the options that may be required, apart from those whose bit is set in `spared`.
 pub fn Declared.requiring(self, spared: u8) -> Declared {
   var options = @options
   for index, option in @options {
-    may_be_required = takes_value(option) and off_value(option) == option.default_value
+    may_be_required = takes_value(option)
+      and off_value(option) == option.default_value
+      and not @is_in_conflict(index)
     options[index].is_required = may_be_required and ((spared >> (index % 8)) & 1) == 0
   }
 
   Declared { ..self, options }
+}
+
+test "a table is refused for the first required option that's in a conflict" (
+  plan: Plan,
+  spared: u8,
+) {
+  lax = plan.declared()
+  strict = Declared { ..lax, options: Declared { ..lax, conflicts: [] }.requiring(spared).options }
+  for index, option in strict.options {
+    if option.is_required and strict.is_in_conflict(index) {
+      message = "option '{option.name}' can't be required and in a conflict"
+      expect strict.table() fails problem
+        and problem == Problem { reason: :bad_table, message, option: index }
+      return
+    }
+  }
+
+  expect strict.table() succeeds
 }
 
 fn mentions_of(option: Option) -> List<Text> {
