@@ -1,3 +1,4 @@
+import /argot
 import /src/option { Bounds, Option }
 import /src/page { help_page }
 import /src/problem { Problem }
@@ -225,10 +226,10 @@ test "Required comes after an option's description, and before its other lines" 
 
     Options:
       -q, --quiet, --no-quiet
-      -o, --out=TEXT, --no-out
+      -o, --out=TEXT
           Where to write.
           Required.
-      --size=N, --no-size
+      --size=N
           Required.
           From 1 to 9.
       --tag=TEXT, --no-tag
@@ -246,5 +247,21 @@ test "Required comes after an option's description, and before its other lines" 
 test "a global option is required on the main page too, unless it's hidden" {
   options = [required("in", :list), Option { ..required("key", :text), is_hidden: true }]
   page = help_page(with_help(options), none, each(0, 80))
-  expect page.contains("--no-in\n      Required.\n      May") and page.count("Required") == 1
+  expect page.contains("--in=TEXT\n      Required.\n      May") and page.count("Required") == 1
+}
+
+test "a required option's negation isn't offered, though it's still parsed" {
+  table = with_help([
+    Option { ..required("out", :text), letter: 'o' },
+    required("input", :list),
+    Option { name: "log", kind: :text, default_value: :unset },
+  ])
+  expect help_page(table, none, 80).lines().filter(line => line.starts_with("  -"))
+    == ["  -o, --out=TEXT", "  --input=TEXT", "  --log=TEXT, --no-log", "  -h, --help"]
+
+  expect argot.parse(table, ["--no-out", "--out=x", "--input=a"]).values[0] == text("x")
+  expect argot.parse(table, ["--out=x", "--no-out", "--input=a"]) fails Problem {
+    message: "--out is required",
+    ..,
+  }
 }
