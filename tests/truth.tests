@@ -195,6 +195,34 @@ test "a page says Required of just the options that can't be left out, and is ot
   }
 }
 
+test "a page offers just the spellings that a whole list can end with, whatever is required" (
+  plan: Plan,
+  spared: u8,
+) {
+  declared = Plan { ..plan, has_help: true, conflicts: [] }.declared().requiring(spared)
+  for place in places_in(declared.table()) {
+    options = declared.options.filter(option => option.belongs_to(place.command))
+    whole = options.map(option => changing(option))
+    entries = place.entries()
+    for position, option in options.filter(option => not option.is_hidden) {
+      spellings: List<Text> = ["--{option.name}", "--no-{option.name}"]
+      tried = if option.letter is some(letter) {
+        ["-{Char(letter)}"] + spellings
+      } else {
+        spellings
+      }
+
+      usable = tried.filter(spelling => {
+        place.record(whole + [spelling]) is not none
+          or place.record(whole + [spelling, "1"]) is not none
+      })
+
+      expect entries[position].spellings.map(shown => copy shown.cut('=').0.trim_suffix("["))
+        == usable
+    }
+  }
+}
+
 // The argument that takes an option off its default, given how Not together would name it.
 fn changing(option: Option) -> Text {
   match option.default_value {
