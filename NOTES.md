@@ -13,7 +13,7 @@ None.
 7. An accepted table has every option, subcommand and conflict that the caller passed.
 8. An edited record has every edit, made in order, and is otherwise the same as the original.
 9. A problem's message is one line that's safe to print, whatever was typed and whatever the table's names are.
-10. A page tells the truth. Each spelling listed under Options is accepted there and means that option, and every unhidden option accepted there is listed once, with its real limits and default.
+10. A page tells the truth. Each spelling listed under Options is accepted there and means that option, and every unhidden option accepted there is listed once, with its real limits and default. It doesn't offer to unset a required option.
 11. A page has no unsafe character but its line feeds, and no line that ends in a space.
 12. A program is never handed a parsed record when an option that's required there wasn't given.
 13. A table that requires nothing gets the same answers and pages as it would if no option could be required.
@@ -46,7 +46,7 @@ None.
 
 ### Required options
 - A number, a text, a choice or a list may be required, with help on or off. A table that requires a flag or a count is refused. So is one whose required option has a default, since a written list would leave it out.
-- Any accepted spelling gives a required option its value, and an empty text is a value. Its negation is still accepted and listed, but leaves it with none. So `--out=x --no-out` is refused as missing, and `--no-out --out=x` is accepted.
+- Any accepted spelling gives a required option its value, and an empty text is a value. Its negation is still accepted, though no page lists it, and leaves it with none. So `--out=x --no-out` is refused as missing, and `--no-out --out=x` is accepted.
 - A global option is required with or without a subcommand, and any other only with a subcommand that it belongs to, even if it's hidden.
 - A missing one is refused with `missing_option` and "--NAME is required". The problem names the first that's missing in the table's order, and has no argument and no suggestion.
 - Any other fault is reported first, including a conflict or a count that's given too often.
@@ -63,7 +63,7 @@ None.
 
 ### Pages
 - A page has the usage line, the description, Commands (on the main page), Options and Not together, and leaves out an empty part. The program's operand words replace COMMAND only if the table has no subcommands, hidden or not.
-- Options has the unhidden ones that are accepted there, in the table's order, and then help. Each shows its letter, its name with a word for its value (N or TEXT, unless it has its own), and its negation if it has one.
+- Options has the unhidden ones that are accepted there, in the table's order, and then help. Each shows its letter, its name with a word for its value (N or TEXT, unless it has its own), and its negation if it has one and isn't required.
 - Under an option come its description, "Required." if it is, its range, its choices or "May be repeated.", and its default, unless that's off, unset, no items or a count of 0.
 - Not together has each conflict whose options are both on the page, once, as it was first declared. A flag that's on by default is named by its negation.
 - Descriptions and the lines under an option are filled to the width, which counts the indent, and counts code points after escaping. They break at spaces, and never inside a word or a quoted value. Any width is accepted, and one that's too small gives a word to a line.

@@ -74,7 +74,7 @@ Set `.is_required = true` on a number, a text, a choice or a list, with help on 
 
 **It can't be in a conflict** either, since the other option could never be used. For one or the other, such as `--out` or `--stdout`, put them in a conflict, require neither, and check in the record that one was given.
 
-An argument list that leaves it without a value is refused with `argot_Reason_missing_option` and a message such as "--out is required". So is a record that lacks it, when it's written or edited. A subcommand's option is only required with that subcommand, and may be unset in any other record. A help page says "Required." under it.
+An argument list that leaves it without a value is refused with `argot_Reason_missing_option` and a message such as "--out is required". So is a record that lacks it, when it's written or edited. A subcommand's option is only required with that subcommand, and may be unset in any other record. A help page says "Required." under it, and leaves out its negation.
 
 ## Answer --help
 Help is off unless you turn it on. hosts/c/batch.c does all three of these steps.

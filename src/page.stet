@@ -135,7 +135,9 @@ fn add_option(edit page: Page, option: Option) {
 
 fn heading(option: Option) -> Text {
   name = shown_name(option.name)
-  negation = if option.negation() is none { "" } else { ", --no-{name}" }
+
+  // A list that ended with a required option's negation would be refused.
+  negation = if option.negation() is none or option.is_required { "" } else { ", --no-{name}" }
   "{letter_prefix(option.letter)}--{name}{value_suffix(option)}{negation}"
 }
 

@@ -175,23 +175,24 @@ test "a page lists each unhidden option that's accepted there, as the parser tak
   }
 }
 
-test "a page says Required of just the options that can't be left out, and is otherwise the same" (
+test "a page says Required, and drops the negation, for just the options that can't be left out" (
   plan: Plan,
   spared: u8,
 ) {
   lax = Plan { ..plan, has_help: true, conflicts: [] }.declared()
   lax_places = places_in(lax.table())
   for at, place in places_in(lax.requiring(spared).table()) {
-    expect place.page.replace("      Required.\n", "") == lax_places[at].page
-
+    var wanted = lax_places[at].page
     options = lax_places[at].accepted().map(index => lax.options[index])
-    entries = place.entries()
-    for position, listed in options.filter(option => not option.is_hidden) {
+    for listed in options.filter(option => not option.is_hidden) {
       others = options.filter(option => option != listed).map(option => changing(option))
       expect place.record(others + [changing(listed)]) is not none
-      is_needed = place.record(others) is none
-      expect entries[position].details.find("Required.") == if is_needed { some(0) } else { none }
+      if place.record(others) is none {
+        wanted = wanted.replace(", --no-{listed.name}\n", "\n      Required.\n")
+      }
     }
+
+    expect place.page == wanted
   }
 }
 
