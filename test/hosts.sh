@@ -222,3 +222,46 @@ if command -v bash >/dev/null && ! bash -c "trap '' CHLD; exec dist/batch run -j
   echo "FAILED: batch failed when it was started with SIGCHLD ignored" >&2
   exit 1
 fi
+
+compile capture
+
+zeros() { printf "%0$1d" 0; }
+
+# Prints the lines that `batch run -j8` should, given "-v" or "", a tag or "", and the files.
+wanted_lines() {
+  verbose=$1 tag=$2
+  shift 2
+  printf '%s\n' "$@" | awk -v verbose="$verbose" -v tag="$tag" '
+    { files[NR - 1] = $0 }
+    END {
+      for (shard = 0; shard < 8; shard++) {
+        starting = "starting: work --verbose=1" (shard ? " --shard=" shard : "") (tag == "" ? "" : " --tag=" tag)
+        for (i = int(NR * shard / 8); i < int(NR * (shard + 1) / 8); i++) {
+          starting = starting " " files[i]
+          print "shard " shard ": " files[i] " -> " files[i] ".out" (tag == "" ? "" : " [" tag "]")
+        }
+        if (verbose != "") print starting
+      }
+    }'
+}
+
+# Takes the same arguments, and expects just those lines, in any order, wherever they're sent.
+# Mixing is a matter of timing, so each place gets a few runs.
+expect_whole_lines() {
+  wanted_lines "$@" | LC_ALL=C sort >dist/lines.wanted
+  verbose=$1 tag=$2
+  shift 2
+  for place in file pipe terminal; do
+    for _ in 1 2 3; do
+      dist/capture $place dist/batch $verbose run -j8 ${tag:+-t "$tag"} "$@" >dist/lines.out
+      if ! LC_ALL=C sort dist/lines.out | cmp -s dist/lines.wanted -; then
+        echo "FAILED: lines mixed in a $place: batch $verbose run with $# files and a tag of ${#tag} bytes" >&2
+        exit 1
+      fi
+    done
+  done
+}
+
+expect_whole_lines -v '' $(seq 1000)
+expect_whole_lines '' "$(zeros 1100)" $(seq 2000)
+expect_whole_lines '' "$(zeros 4000)" $(seq 2000)
