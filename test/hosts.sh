@@ -265,3 +265,13 @@ expect_whole_lines() {
 expect_whole_lines -v '' $(seq 1000)
 expect_whole_lines '' "$(zeros 1100)" $(seq 2000)
 expect_whole_lines '' "$(zeros 4000)" $(seq 2000)
+
+# A worker's line here has 29 bytes besides its tag. These are the sizes at which a buffer fills.
+for size in 511 512 513 1023 1024 1025 2047 2048 2049 4095 4096; do
+  expect_whole_lines '' "$(zeros $((size - 29)))" $(seq 1000 1399)
+  expect_whole_lines -v "$(zeros $((size - 29)))" $(seq 1000 1399)
+done
+
+# A short line isn't whole if it lands inside a long one, whether that's the runner's or a worker's.
+expect_whole_lines -v '' $(seq 20000)
+expect_whole_lines '' '' $(seq 2000 | sed "s/^.*00\$/&$(zeros 40000)/")
