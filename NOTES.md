@@ -42,7 +42,8 @@ None.
 - Two options may have the same name or letter only if they share no subcommand.
 - A suggestion is the only word that begins with what was typed, or else the nearest within two slips (one for a word under six bytes, and none under three). Case, and `_` for `-`, don't count as slips.
 - A subcommand is never required, and nor is an operand. The caller checks for those.
-- The batch runner starts its workers by its own `argv[0]`, looking in PATH if that has no slash. It exits with 1 if one of them can't start, fails or can't write its output. Their lines may mix if they're over 4 KB.
+- The batch runner starts its workers by its own `argv[0]`, looking in PATH if that has no slash. It exits with 1 if one of them can't start, fails or can't write its output.
+- Each line of up to 4,096 bytes with its line feed, from the batch runner or a worker, comes out whole in a file, in a pipe and on a terminal. So that it can't land inside a longer one, they take turns at a pipe by locking it, where the system allows that, as Linux does.
 
 ### Required options
 - A number, a text, a choice or a list may be required, with help on or off. A table that requires a flag or a count is refused. So is one whose required option has a default, since a written list would leave it out.

@@ -151,5 +151,5 @@ The values that C passes in are tested for bad tags, negative indexes, and names
 - That the grammar, and the descriptions of tables and edits, say what this page and NOTES.md say. There are examples of each. The parser is also compared with a separate plain model, on generated lists and tables.
 - Which reason, option and argument a problem names, the wording of its message, and which spelling is suggested for a slip. The messages for a misplaced option, a conflict and a missing option are also checked on generated tables. So is the rule that a missing option is reported after any other fault, and is the first in the table, and which required option a table is refused for when several are in conflicts.
 - A page's text: its layout, filling and order, the spellings, limits, defaults, conflicts and "Required." lines that it prints, and that no line ends in a space. There are examples, and tests/truth.tests reads the pages of generated tables and tries what they say on the parser.
-- include/argot_main.h and the C callers. test/hosts.sh runs them, under Valgrind if it's installed, and also parses 200,000 arguments against 1,000 options, which takes a second or two if every one is abbreviated. It makes a page with a million words and 100,000 conflicts too.
+- include/argot_main.h and the C callers. test/hosts.sh runs them, under Valgrind if it's installed, and also parses 200,000 arguments against 1,000 options, which takes a second or two if every one is abbreviated. It makes a page with a million words and 100,000 conflicts too, and checks that the batch runner's lines come out whole in a file, in a pipe and on a terminal.
 - This page's build commands and its C example, by slow/readme.sh, which has to be run by hand.

@@ -1,10 +1,17 @@
 // A small batch runner. `batch run` divides its files among some workers, and starts each one as
 // `batch work`, with nearly the options that it was given itself. A worker only says what it got.
+#define _POSIX_C_SOURCE 200809L
+
+#include <errno.h>
+#include <fcntl.h>
 #include <inttypes.h>
 #include <signal.h>
 #include <spawn.h>
+#include <stdarg.h>
 #include <stdio.h>
+#include <sys/stat.h>
 #include <sys/wait.h>
+#include <unistd.h>
 
 #include "argot_main.h"
 
@@ -51,8 +58,59 @@ static const argot_Conflict conflicts[] = {{.first = VERBOSE, .second = QUIET}};
 // The library's strings have a size and no zero byte at the end, so they're printed with %.*s.
 #define SIZED(string) (int)(string).size, (string).size ? (const char *)(string).data : ""
 
+// The runner and its workers share their output. stdio would send a line in pieces, and another's
+// could get between them, so each is put together here and sent with one write.
+typedef struct {
+  FILE *stream;
+  char *text;
+  size_t size;
+} Line;
+
+static void begin_line(Line *line) {
+  line->stream = open_memstream(&line->text, &line->size);
+  if (!line->stream) abort();  // As the library does when memory runs out.
+}
+
+// A pipe splits a write of over 4 KB, so those who share one take turns. If it can't be locked, the
+// line is still sent.
+static void set_lock(int descriptor, short type) {
+  (void)fcntl(descriptor, F_SETLKW, &(struct flock){.l_type = type, .l_whence = SEEK_SET});
+}
+
+// Ends the line, sends it and frees it. Returns 0, or the error that stopped it.
+static int send_line(Line *line, int descriptor) {
+  fputc('\n', line->stream);
+  if (ferror(line->stream) || fclose(line->stream) != 0) abort();
+
+  struct stat info;
+  bool is_pipe = fstat(descriptor, &info) == 0 && S_ISFIFO(info.st_mode);
+  if (is_pipe) set_lock(descriptor, F_WRLCK);
+
+  int error = 0;
+  for (size_t sent = 0; sent < line->size && !error;) {
+    ssize_t count = write(descriptor, line->text + sent, line->size - sent);
+    if (count < 0) error = errno;
+    else sent += (size_t)count;
+  }
+
+  if (is_pipe) set_lock(descriptor, F_UNLCK);
+  free(line->text);
+  return error;
+}
+
+static void complain(const char *format, ...) {
+  Line line;
+  begin_line(&line);
+  fputs("batch: ", line.stream);
+  va_list values;
+  va_start(values, format);
+  vfprintf(line.stream, format, values);
+  va_end(values);
+  send_line(&line, STDERR_FILENO);
+}
+
 static void report(argot_Problem *problem) {
-  fprintf(stderr, "batch: %.*s\n", SIZED(problem->message));
+  complain("%.*s", SIZED(problem->message));
   argot_drop_Problem(problem);
 }
 
@@ -65,7 +123,7 @@ static bool print_page(const argot_Table *table, argot_IntOrNone command, FILE *
   }
 
   bool is_written = fprintf(stream, "%.*s", SIZED(page.ok)) >= 0 && fflush(stream) == 0;
-  if (!is_written) perror("batch: can't write the output");
+  if (!is_written) complain("can't write the output: %s", strerror(errno));
   argot_drop_Text(&page.ok);
   return is_written;
 }
@@ -76,14 +134,17 @@ static int work(const argot_Record *record) {
 
   for (size_t i = 0; i < record->operands.size; i++) {
     argot_U8List file = record->operands.data[i];
-    printf("shard %" PRId64 ": %.*s -> %.*s%.*s", values[SHARD].number, SIZED(file), SIZED(file),
-           SIZED(values[SUFFIX].text));
-    for (size_t t = 0; t < values[TAG].list.size; t++) printf(" [%.*s]", SIZED(values[TAG].list.data[t]));
-    putchar('\n');
+    Line line;
+    begin_line(&line);
+    fprintf(line.stream, "shard %" PRId64 ": %.*s -> %.*s%.*s", values[SHARD].number, SIZED(file), SIZED(file),
+            SIZED(values[SUFFIX].text));
+    for (size_t t = 0; t < values[TAG].list.size; t++) {
+      fprintf(line.stream, " [%.*s]", SIZED(values[TAG].list.data[t]));
+    }
 
-    // The workers share this output, so each line is sent at once. Lines over 4 KB may still mix.
-    if (fflush(stdout) != 0 || ferror(stdout)) {
-      perror("batch: can't write the output");
+    int error = send_line(&line, STDOUT_FILENO);
+    if (error) {
+      complain("can't write the output: %s", strerror(error));
       return EXIT_FAILURE;
     }
   }
@@ -121,13 +182,15 @@ static char **worker_argv(const char *program, const argot_Table *table, const a
 
 static bool start(char *const argv[], bool is_verbose, pid_t *worker) {
   if (is_verbose) {
-    fputs("starting:", stderr);
-    for (size_t i = 1; argv[i]; i++) fprintf(stderr, " %s", argv[i]);
-    fputc('\n', stderr);
+    Line line;
+    begin_line(&line);
+    fputs("starting:", line.stream);
+    for (size_t i = 1; argv[i]; i++) fprintf(line.stream, " %s", argv[i]);
+    send_line(&line, STDERR_FILENO);
   }
 
   int error = posix_spawnp(worker, argv[0], NULL, NULL, argv, environ);
-  if (error) fprintf(stderr, "batch: can't start a worker: %s\n", strerror(error));
+  if (error) complain("can't start a worker: %s", strerror(error));
   return !error;
 }
 
