@@ -9,6 +9,7 @@ import ./src/grammar
 import ./src/option { Option, Value, can_be_passed }
 import ./src/page { help_page }
 import ./src/plain
+import ./src/problem { quoted }
 import ./src/record { Record, line_of }
 import ./src/table { Table }
 import ./src/truth
@@ -137,6 +138,12 @@ spec fn is_something(value: Value) -> Bool {
     :list(items) => items.size > 0
     :flag(_) | :number(_) | :text(_) | :choice(_) => true
   }
+}
+
+// **Quoting.** Two different values are never quoted alike.
+pub proof fn quotes_each_value_differently(one: [u8], other: [u8]) {
+  require one != other
+  claim quoted(one) != quoted(other)
 }
 
 // **Edits.** A worker doesn't lose an option or an operand that no edit was about.

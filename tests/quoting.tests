@@ -5,7 +5,7 @@ import /src/option { Kind, Option, Value }
 import /src/page { help_page }
 import /src/problem { Problem }
 import /src/table { Table }
-import ./sample { flag, list, text, with_help }
+import ./sample { flag, list, owned, text, with_help }
 
 // What follows `start` in the line of an option's page that begins with it.
 fn detail(option: Option, start: Str) -> Text {
@@ -45,4 +45,96 @@ test "a message quotes choices, what was typed and a suggestion alike" {
     message: `--mood needs one of 'it\'s', 'calm', not 'a\\b'`,
     ..,
   }
+}
+
+// ## Reading back
+
+// Reads quoted values with commas between them as a user would, and returns them and what follows.
+fn read_values(shown: Str) -> (List<List<u8>>, Text) {
+  var values = List<List<u8>>(), at = 0
+  loop {
+    expect shown[at] == '\''
+    var value = List<u8>()
+    at += 1
+    while shown[at] != '\'' {
+      if shown[at] != '\\' {
+        value.push(shown[at])
+        at += 1
+      } else if shown[at + 1] == 'x' {
+        value.push(u8(shown[at + 2..at + 4].parse_digits(16) else panic("two hex digits follow")))
+        at += 4
+      } else {
+        expect shown[at + 1] is '\'' | '\\'
+        value.push(shown[at + 1])
+        at += 2
+      }
+    }
+
+    values.push(value)
+    if not shown[at..].starts_with("', '") { return (values, copy shown[at + 1..]) }
+    at += 3
+  }
+}
+
+// The values that are quoted just after the first `start` in the refusal of these arguments.
+fn values_after(start: Str, table: Table, arguments: [[u8]]) -> List<List<u8>> {
+  _ = argot.parse(table, arguments) catch problem {
+    return read_values(problem.message.cut_text(start).1 else panic("{problem.message}")).0
+  }
+
+  panic("the arguments were accepted")
+}
+
+// Values are made of what could pass for an escape, or for the end of one value and the next's
+// start.
+table Piece | spelled: Str {
+  mark      | "'"
+  backslash | `\`
+  comma     | ", "
+  escape    | "x0a"
+  line_feed | "\n"
+  accent    | "é"
+  direction | "\u{202e}"
+}
+
+fn joined(pieces: [Piece]) -> Text { pieces.map(piece => piece.spelled).join("") }
+
+test "a page's defaults and choices read back as they were declared" (
+  first: List<Piece>,
+  others: List<List<Piece>>,
+  raw: List<u8>,
+) {
+  words = Set.of([joined(first)] + others.map(pieces => joined(pieces))).keys()
+  values = words.map(word => copy word.bytes)
+  choice = Option { name: "a", kind: :choice(words), default_value: :choice(0) }
+  expect read_values(detail(choice, "One of ")) == (values, ".")
+  expect read_values(detail(choice, "Default: ")) == (values[..1], "")
+
+  items = values + [raw.filter(byte => byte != 0) + values[0]]
+  expect read_values(shown_default(:list(items))) == (items, "")
+  for item in items {
+    expect read_values(shown_default(:text(item))) == ([item], "")
+  }
+}
+
+test "whatever a message quotes reads back as it was declared or typed" (
+  pieces: List<Piece>,
+  raw: List<u8>,
+) {
+  word = "name" + joined(pieces)
+  typed = concat([word, "?", raw.filter(byte => byte != '=')])
+  options = [
+    Option { name: "a", kind: :choice([word, word + "'"]), default_value: :unset },
+    Option { ..flag(word + "1"), commands: [0] },
+    flag(word + "2"),
+  ]
+  table = Table(options, [word])
+  (choice, long) = (concat(["--a=", typed]), concat(["--", typed]))
+  expect values_after("one of ", table, [choice]) == owned([word, word + "'"])
+  expect values_after(", not ", table, [choice]) == [typed]
+  expect values_after("unknown option ", table, [long]) == [long]
+  expect values_after("unknown subcommand ", table, [typed]) == [typed]
+  expect values_after("did you mean ", table, [word + "?"]) == owned([word])
+  expect values_after("the subcommand ", table, ["--{word}1"]) == owned([word])
+  expect values_after("", table, ["--{word}"]) == owned(["--{word}"])
 }
