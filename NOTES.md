@@ -18,6 +18,7 @@ None.
 12. A program is never handed a parsed record when an option that's required there wasn't given.
 13. A table that requires nothing gets the same answers and pages as it would if no option could be required.
 14. In an accepted table, no required option rules out another option.
+15. Two different values are never quoted alike, on a page or in a message.
 
 ## Other rules
 - A written list uses full names, as in `--jobs=4`, and never letters or abbreviations, so it keeps its meaning if the table later gains an option.
@@ -39,6 +40,7 @@ None.
 - A word after `--` is an operand, even if it's a subcommand's name.
 - A table is refused if a name is empty, begins with a dash, or has `=` or a zero byte. An option's name can't begin with `no-` either: declare `cache` with a default of on, to get `--no-cache`.
 - A name may have control characters. A message shows them as `\xNN`, but a problem's `suggestion` has them as they are.
+- Wherever a page or a message puts something in quotation marks, a `'` in it is shown as `\'`, a backslash as `\\` and an unsafe character as `\xNN`. In what isn't quoted, such as a description or a page's spellings, only unsafe characters are escaped.
 - Two options may have the same name or letter only if they share no subcommand.
 - A suggestion is the only word that begins with what was typed, or else the nearest within two slips (one for a word under six bytes, and none under three). Case, and `_` for `-`, don't count as slips.
 - A subcommand is never required, and nor is an operand. The caller checks for those.

@@ -139,6 +139,7 @@ No required option rules out another option. Whatever values the required ones h
 
 **Every call.**
 - A problem's message has no line ending, other control character or change of text direction, whatever was typed and whatever the table's names are. That doesn't cover its `suggestion` field, which has the table's word as it is.
+- Two different values are never quoted alike, and what's between the marks reads back as the value, with `\'`, `\\` and `\xNN` as its only escapes. That each page and message prints its values that way, singly or in a list, is only tested.
 - If a problem has an `option` or an `argument`, that index is within the table's options or the list that was parsed.
 - Each call ends, and none crashes unless memory runs out or C passes a value that its type can't hold. Nothing is proved about how long it takes.
 

@@ -1,5 +1,7 @@
 // The one failure that the library's calls have, and the quoting for its messages.
 
+import ./unquoting { unescaped }
+
 pub type Reason =
   // The table can't be used.
   | bad_table
@@ -53,29 +55,59 @@ pub spec fn Problem.is_within(self, option_count: Int, argument_count: Int) -> B
     and (if @argument is some(at) { at < argument_count })
 }
 
-// Quotes outside bytes for a message.
-pub fn quoted(bytes: [u8]) -> Text { "'{escaped(bytes)}'" }
+// Quotes outside bytes for a message or a page.
+pub fn quoted(bytes: [u8]) -> Text {
+  claim unquoting.unquoted(result.bytes) == bytes
 
-// Writes the bytes that aren't UTF-8, or that a terminal would act on, as \xNN.
-pub fn escaped(bytes: [u8]) -> Message {
+  "'{escaped(bytes, is_quoted: true)}'"
+}
+
+// Writes the bytes that aren't UTF-8, or that a terminal would act on, as \xNN. In quotation marks,
+// a backslash also goes before each mark or backslash, which could pass for the end or an escape.
+pub fn escaped(bytes: [u8], is_quoted: Bool = false) -> Message {
+  claim never panics
+  claim terminates
+  claim if is_quoted { unescaped(result.bytes) == bytes }
+
   var text = "", at = 0
   while at < bytes.size {
     invariant is_safe_to_print(text)
+    invariant if is_quoted { unescaped(text.bytes) == bytes[..at] }
 
     if bytes.decode_char(at) is some((char, size)) and not char.is_unsafe_to_print() {
-      text.push_char(char)
+      prove utf8_of(Int(char)) == bytes[at..at + size]
+      add_char(edit text, char, is_quoted)
       at += size
     } else {
-      for char in ['\\', 'x', hex_digit(bytes[at] / 16), hex_digit(bytes[at] % 16)] {
-        text.push_char(char)
-      }
-
+      add_escape(edit text, bytes[at])
       at += 1
     }
   }
 
   // allow(slow-guard): It's proved, and is one more pass over the message of a call that failed.
   text
+}
+
+fn add_char(edit text: Text, char: Char, is_quoted: Bool) {
+  spec before = (old text).bytes
+  claim if is_quoted and unescaped(before) is some(read) {
+    unescaped(text.bytes) == read + utf8_of(Int(char))
+  }
+
+  if is_quoted and char is '\'' | '\\' { text.push_char('\\') }
+  text.push_char(char)
+  proof unquoting.reads_plainly(utf8_of(Int(char)))
+  prove if is_quoted { unescaped(text.bytes[before.size..]) == utf8_of(Int(char)) }
+  proof unquoting.reads_on(before, text.bytes[before.size..])
+}
+
+fn add_escape(edit text: Text, byte: u8) {
+  spec before = (old text).bytes
+  claim if unescaped(before) is some(read) { unescaped(text.bytes) == read + [byte] }
+
+  for char in ['\\', 'x', hex_digit(byte / 16), hex_digit(byte % 16)] { text.push_char(char) }
+  prove unescaped(text.bytes[before.size..]) == [byte]
+  proof unquoting.reads_on(before, text.bytes[before.size..])
 }
 
 fn hex_digit(n: u8) -> Char {
