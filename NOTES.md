@@ -42,7 +42,8 @@ None.
 - A name may have control characters. A message shows them as `\xNN`, but a problem's `suggestion` has them as they are.
 - Wherever a page or a message puts something in quotation marks, a `'` in it is shown as `\'`, a backslash as `\\` and an unsafe character as `\xNN`. In what isn't quoted, such as a description or a page's spellings, only unsafe characters are escaped.
 - Two options may have the same name or letter only if they share no subcommand.
-- A suggestion is the only word that begins with what was typed, or else the nearest within two slips (one for a word under six bytes, and none under three). Case, and `_` for `-`, don't count as slips.
+- A suggestion is the only word that begins with what was typed, or else the nearest within the limits that README.md gives. Of two that are as near, it's the earlier in the table. A word's length leaves out an option's two dashes.
+- Case is compared by Unicode's simple folding, so `ς` matches `Σ`, but `ß` doesn't match `SS`. `I` also matches `ı`, and `İ` matches `i`, as they do in Turkish.
 - A subcommand is never required, and nor is an operand. The caller checks for those.
 - The batch runner starts its workers by its own `argv[0]`, looking in PATH if that has no slash. It exits with 1 if one of them can't start, fails or can't write its output.
 - Each line of up to 4,096 bytes with its line feed, from the batch runner or a worker, comes out whole in a file, in a pipe and on a terminal. So that it can't land inside a longer one, they take turns at a pipe by locking it, where the system allows that, as Linux does.

@@ -107,6 +107,16 @@ NOTES.md has the rules for asking, and for what a page shows.
 - Operands may come between options, and everything after `--` is one. Values and operands are any bytes but zero.
 - Two options in a conflict can't both differ from their defaults. **What was typed doesn't count,** so if `--jobs` conflicts with `--serial` and its default is 1, `--jobs=1 --serial` is accepted. To refuse that, make the default unset.
 
+A mistyped option, subcommand or choice is refused, and may get a suggestion. That's the only word that begins with what was typed, or else the nearest one within these limits.
+
+| The word's length, in characters | Slips allowed |
+|-|-|
+| six or more | two |
+| three to five | one |
+| one or two | none |
+
+A slip is a character that's added, left out or changed, or two neighbors that are swapped. A character is a code point, or a byte that isn't UTF-8. Case is no slip in any alphabet, where one letter matches one letter, and nor is `_` for `-`. An accent is a slip.
+
 ## What's proved
 **Tables.** `argot_Table_new` keeps every option, subcommand and conflict that it's given, in order. It accepts exactly the tables that meet the rules at the top of src/table.stet. So does `argot_Table_with_help`, except that it refuses an option named `help`. The rest holds for every table that either accepts.
 
@@ -150,7 +160,7 @@ The values that C passes in are tested for bad tags, negative indexes, and names
 
 ## What's only tested
 - That the grammar, and the descriptions of tables and edits, say what this page and NOTES.md say. There are examples of each. The parser is also compared with a separate plain model, on generated lists and tables.
-- Which reason, option and argument a problem names, the wording of its message, and which spelling is suggested for a slip. The messages for a misplaced option, a conflict and a missing option are also checked on generated tables. So is the rule that a missing option is reported after any other fault, and is the first in the table, and which required option a table is refused for when several are in conflicts.
+- Which reason, option and argument a problem names, the wording of its message, and which spelling is suggested for a slip. Generated slips are tried in several alphabets, and every letter against its other case. The messages for a misplaced option, a conflict and a missing option are also checked on generated tables. So is the rule that a missing option is reported after any other fault, and is the first in the table, and which required option a table is refused for when several are in conflicts.
 - A page's text: its layout, filling and order, the spellings, limits, defaults, conflicts and "Required." lines that it prints, and that no line ends in a space. There are examples, and tests/truth.tests reads the pages of generated tables and tries what they say on the parser.
 - include/argot_main.h and the C callers. test/hosts.sh runs them, under Valgrind if it's installed, and also parses 200,000 arguments against 1,000 options, which takes a second or two if every one is abbreviated. It makes a page with a million words and 100,000 conflicts too, and checks that the batch runner's lines come out whole in a file, in a pipe and on a terminal.
 - This page's build commands and its C example, by slow/readme.sh, which has to be run by hand.

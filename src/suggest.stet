@@ -1,6 +1,7 @@
 // Suggested spellings. This module only ever adds one to a Problem, and gives nothing back that a
 // parser could act on.
 
+import unicode
 import ./problem { Problem, escaped, quoted }
 
 // Suggests the word that was likely meant, if there is one. `dashes` goes before it.
@@ -38,8 +39,9 @@ fn likely_word(typed: [u8], words: [Text]) -> Size? {
     return first
   }
 
-  index = try words.find_min_by(word => near_slips(typed, word) else max_slips + 1)
-  if near_slips(typed, words[index]) is none { none } else { index }
+  characters = characters_of(typed)
+  index = try words.find_min_by(word => near_slips(characters, word) else max_slips + 1)
+  if near_slips(characters, words[index]) is none { none } else { index }
 }
 
 // A word may be listed more than once, since several subcommands may each have an option of one
@@ -48,21 +50,38 @@ spec fn is_only_completion(word: Text, typed: [u8], words: [Text]) -> Bool {
   every other in words { other.bytes.starts_with(typed) == (other == word) }
 }
 
+// A byte that isn't UTF-8 counts as a character, and is none here, since no word has one.
+fn characters_of(typed: [u8]) -> List<Char?> {
+  var characters = List<Char?>(), at = 0
+  while at < typed.size {
+    if typed.decode_char(at) is some((char, size)) {
+      characters.push(char)
+      at += size
+    } else {
+      characters.push(none)
+      at += 1
+    }
+  }
+
+  characters
+}
+
 // With more slips than this, a suggestion is more likely to mislead than to help.
 const max_slips = 2
 
-// Returns the slips between the two, or none if there are too many for a word of that size.
-fn near_slips(typed: [u8], word: [u8]) -> Int? {
-  allowed = min(word.size / 3, max_slips)
+// Returns the slips between the two, or none if there are too many for a word of that length.
+fn near_slips(typed: [Char?], word: Str) -> Int? {
+  length = word.char_count()
+  allowed = min(length / 3, max_slips)
 
   // This also saves comparing a huge argument with every word.
-  if (typed.size - word.size).abs() > allowed { return none }
-  count = slips(typed, word)
+  if (typed.size - length).abs() > allowed { return none }
+  count = slips(typed, word.char_list())
   if count <= allowed { count } else { none }
 }
 
-// Counts the bytes to add, remove or change, and the neighbors to swap, to turn `a` into `b`.
-fn slips(a: [u8], b: [u8]) -> Int {
+// Counts the characters to add, remove or change, and the neighbors to swap, to turn `a` into `b`.
+fn slips(a: [Char?], b: [Char]) -> Int {
   // After pass i, `row[j]` is the count for `a[..i + 1]` and `b[..j]`.
   var row = List.filled_by(b.size + 1, j => j), older = copy row
   for i in 0..a.size {
@@ -89,32 +108,12 @@ fn slips(a: [u8], b: [u8]) -> Int {
 }
 
 // The wrong case isn't counted as a slip, and nor is an underscore for a dash.
-fn is_alike(a: u8, b: u8) -> Bool {
-  a.lower_ascii() == b.lower_ascii() or (a == '_' and b == '-')
-}
-
-test slips {
-  "", ""               => 0
-  "abc", ""            => 3
-  "", "abc"            => 3
-  "DRY_RUN", "dry-run" => 0
-  "jbos", "jobs"       => 1
-  "colour", "color"    => 1
-  "ojsb", "jobs"       => 2
-  "kitten", "sitting"  => 3
-}
-
-test likely_word {
-  "verson", ["verbose", "version"]  => 1
-  "vrebsoe", ["verbose", "version"] => 0
-  "colorss", ["colors", "colours"]  => 0
-  "colorss", ["colours", "colors"]  => 1
-  "vrbse", ["verbose"]              => 0
-  "verbose12", ["verbose"]          => 0
-  "xxterminated", ["unterminated"]  => 0
-  "xxxerminated", ["unterminated"]  => none
-  "ver", ["verbose", "version"]     => none
-  "jxbx", ["jobs"]                  => none
-  "x", ["a", ""]                    => none
-  "x", []                           => none
+fn is_alike(typed: Char?, b: Char) -> Bool {
+  a = typed else return false
+  match (a, b) {
+    ('_', '-') => true
+    // Folding leaves out the dotless and the dotted i of Turkish.
+    ('I', 'ı') | ('ı', 'I') | ('İ', 'i') | ('i', 'İ') => true
+    else => unicode.fold_char(a) == unicode.fold_char(b)
+  }
 }
