@@ -147,6 +147,18 @@ static void test_bad_table(void) {
   argot_drop_Problem(&made.failed);
 }
 
+static void test_other_alphabet(void) {
+  argot_Text names[] = {ARGOT_NAME("старт")};
+  argot_TableOrProblem made =
+    argot_Table_new((argot_OptionSlice){0}, (argot_TextSlice)ARGOT_ALL(names), (argot_ConflictSlice){0});
+  EXPECT(made.kind == argot_TableOrProblem_ok);
+
+  argot_Problem problem = refused(PARSE(&made.ok, "СТАРТ'"));
+  EXPECT(EQUALS(problem.message, "unknown subcommand 'СТАРТ\\'' (did you mean 'старт'?)"));
+  argot_drop_Problem(&problem);
+  argot_drop_Table(&made.ok);
+}
+
 static argot_Parsed parse_with_help(const argot_Table *table, char *first, char *second) {
   argot_ParsedOrProblem parsed = argot_parse_argv_with_help(table, 3, (char *[]){"test", first, second, NULL});
   EXPECT(parsed.kind == argot_ParsedOrProblem_ok);
@@ -232,6 +244,7 @@ int main(void) {
   test_clear_command(&made.ok);
   test_edit_in_place(&made.ok);
   test_bad_table();
+  test_other_alphabet();
   test_help_off(&made.ok);
   test_help_on();
   test_required();

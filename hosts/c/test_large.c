@@ -7,6 +7,7 @@
 #include "expect.h"
 
 enum { OPTION_COUNT = 1000, ARGUMENT_COUNT = 200000, WORD_SIZE = 32, LONG_SIZE = 2000000 };
+enum { CONFLICT_COUNT = 100 * OPTION_COUNT };
 
 static char names[OPTION_COUNT][WORD_SIZE];
 static argot_Option options[OPTION_COUNT];
@@ -74,20 +75,31 @@ static void test_long_argument(const argot_Table *table) {
   EXPECT(problem.reason == argot_Reason_unknown_option && !problem.suggestion.is_some);
   argot_drop_Problem(&problem);
   lap("a long unknown option");
+
+  // Each of these bytes is a character by itself, and needs escaping.
+  for (int i = 2; i < LONG_SIZE; i++) long_word[i] = i % 2 ? '\'' : '\xff';
+  problem = refused(argot_parse_argv(table, 2, one));
+  EXPECT(problem.message.size == strlen("unknown option '--'") + 3 * (LONG_SIZE - 2) && !problem.suggestion.is_some);
+  argot_drop_Problem(&problem);
+  lap("one that's all escapes");
 }
 
-// Every option conflicts with a hundred others, and the program's description is a million words.
-static void test_help(void) {
-  enum { CONFLICT_COUNT = 100 * OPTION_COUNT };
+// Every option conflicts with a hundred others.
+static argot_ConflictSlice many_conflicts(void) {
   static argot_Conflict conflicts[CONFLICT_COUNT];
   for (int i = 0; i < CONFLICT_COUNT; i++) {
     conflicts[i] = (argot_Conflict){.first = i / 100, .second = (i / 100 + 1 + i % 100) % OPTION_COUNT};
   }
 
+  return (argot_ConflictSlice)ARGOT_ALL(conflicts);
+}
+
+// The program's description is a million words.
+static void test_help(void) {
   for (int i = 0; i < LONG_SIZE; i++) long_word[i] = i % 2 ? ' ' : 'a';
   argot_Program program = {.name = ARGOT_NAME("test"), .description = {long_word, LONG_SIZE, 0}};
   argot_TableOrProblem made = argot_Table_with_help(&program, (argot_OptionSlice)ARGOT_ALL(options),
-                                                    (argot_CommandSlice){0}, (argot_ConflictSlice)ARGOT_ALL(conflicts));
+                                                    (argot_CommandSlice){0}, many_conflicts());
   EXPECT(made.kind == argot_TableOrProblem_ok);
 
   argv[ARGUMENT_COUNT] = "--he";
@@ -124,6 +136,11 @@ static void test_required(void) {
   lap("the last one missing");
 
   argot_drop_Table(&made.ok);
+
+  made = argot_Table_new((argot_OptionSlice)ARGOT_ALL(options), (argot_TextSlice){0}, many_conflicts());
+  EXPECT(made.kind == argot_TableOrProblem_failed && made.failed.option.is_some && made.failed.option.value == 1);
+  argot_drop_Problem(&made.failed);
+  lap("required options in conflicts");
 }
 
 int main(void) {
