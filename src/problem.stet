@@ -72,6 +72,8 @@ pub fn escaped(bytes: [u8], is_quoted: Bool = false) -> Message {
   var text = "", at = 0
   while at < bytes.size {
     invariant is_safe_to_print(text)
+
+    // What's been written so far reads back as what's been passed.
     invariant if is_quoted { unescaped(text.bytes) == bytes[..at] }
 
     if bytes.decode_char(at) is some((char, size)) and not char.is_unsafe_to_print() {
@@ -97,7 +99,6 @@ fn add_char(edit text: Text, char: Char, is_quoted: Bool) {
   if is_quoted and char is '\'' | '\\' { text.push_char('\\') }
   text.push_char(char)
   proof unquoting.reads_plainly(utf8_of(Int(char)))
-  prove if is_quoted { unescaped(text.bytes[before.size..]) == utf8_of(Int(char)) }
   proof unquoting.reads_on(before, text.bytes[before.size..])
 }
 
