@@ -45,8 +45,8 @@ pub data Option {
   value_word: Text = "",
   // Whether pages leave it out. It's parsed and written like any other.
   is_hidden: Bool = false,
-  // Whether it has to be given a value wherever it belongs. It can't then be a flag or a count, and
-  // its default has to be unset, or no items.
+  // Whether it has to be given a value wherever it belongs. It can't then be a flag or a count, or
+  // be in a conflict, and its default has to be unset, or no items.
   is_required: Bool = false,
 }
 

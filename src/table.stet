@@ -3,7 +3,8 @@
 import ./option { Option, can_be_passed }
 import ./problem { Problem, quoted }
 
-// Two options, by their indexes, that can't both differ from their defaults.
+// Two options, by their indexes, that can't both differ from their defaults. Neither may be
+// required.
 pub data Conflict { first: Size, second: Size }
 
 // What the main help page says of the program.
