@@ -1,16 +1,16 @@
-import /argot { Parsed }
+import /argot { Parsed, parse, parse_with_help, write }
 import /src/line { HelpRequest }
 import /src/problem { Problem }
 import /src/table { Table }
-import ./sample { flag, host_and_heap, owned, run, runner_table, text, with_help, work }
-
-fn parse(arguments: [[u8]]) -> Parsed { argot.parse_with_help(runner_table(), arguments) }
+import ./helpers { flag, owned, refusal, text, with_help }
+import ./tables { host_and_heap, run, runner, work }
 
 fn help_for(command: Size?) -> Parsed { :help(HelpRequest { command }) }
 
 // The subcommand that help is asked for.
 fn topic(arguments: [[u8]]) -> Size? {
-  :help(request) = parse(arguments) else panic("the arguments didn't ask for help")
+  :help(request) =
+    parse_with_help(runner, arguments) else panic("the arguments didn't ask for help")
   request.command
 }
 
@@ -32,73 +32,75 @@ test topic {
 }
 
 test "nothing is read after a request, even in its own bundle" {
-  expect parse(["run", "a", "-h", each("--bogus", "-j", "--jobs=0", "\0")]) == help_for(run)
-  expect parse([each("-hx", "-help", "-h=work", "-hs"), "run", "--bogus"]) == help_for(run)
+  expect parse_with_help(runner, ["run", "a", "-h", each("--bogus", "-j", "--jobs=0", "\0")])
+    == help_for(run)
+  expect parse_with_help(runner, [each("-hx", "-help", "-h=work", "-hs"), "run", "--bogus"])
+    == help_for(run)
 }
 
 test "a conflict, or a count that's given too often, doesn't stop help" {
-  expect parse(["-v", "-q", "--help"]) == help_for(none)
-  expect parse(["-vvvv", "--help"]) == help_for(none)
+  expect parse_with_help(runner, ["-v", "-q", "--help"]) == help_for(none)
+  expect parse_with_help(runner, ["-vvvv", "--help"]) == help_for(none)
 }
 
 test "a fault in an earlier argument is refused as it is without help" {
   fault = each("--jobs=0", "--verbose=4", "--bogus", "--shard=1", "-x")
-  expect parse(["run", fault]) fails alone
-    and parse(["run", fault, "--help"]) fails problem
+  expect parse_with_help(runner, ["run", fault]) fails alone
+    and parse_with_help(runner, ["run", fault, "--help"]) fails problem
     and problem == alone
-  expect parse(["-xh"]) fails Problem { reason: :unknown_option, .. }
-  expect parse(["rnu", "-h"]) fails Problem { reason: :unknown_command, .. }
+  expect refusal(runner, ["-xh"]).reason == :unknown_option
+  expect refusal(runner, ["rnu", "-h"]).reason == :unknown_command
 }
 
 test "help takes no value" {
-  expect parse([each("--help=run", "--help=", "--he=run")]) fails problem
+  expect parse_with_help(runner, [each("--help=run", "--help=", "--he=run")]) fails problem
     and problem
       == Problem { reason: :unexpected_value, message: "--help takes no value", argument: 0 }
 }
 
 test "help has no negation, and isn't taken for the start of another's" {
-  table = each(runner_table(), with_help([flag("helper")]))
-  expect argot.parse_with_help(table, ["--no-help"]) fails problem
+  table = each(runner, with_help([flag("helper")]))
+  expect parse_with_help(table, ["--no-help"]) fails problem
     and problem
       == Problem { reason: :unknown_option, message: "--help can't be negated", argument: 0 }
-  expect argot.parse_with_help(table, ["--help"]) == help_for(none)
-  expect parse(["--no-he"]) fails Problem { reason: :unknown_option, .. }
+  expect parse_with_help(table, ["--help"]) == help_for(none)
+  expect refusal(runner, ["--no-he"]).reason == :unknown_option
 }
 
 test "a slip is refused, and help is only suggested" {
-  expect parse([each("--hepl", "--HELP", "-Help")]) fails Problem { suggestion: "--help", .. }
-  expect parse(["-H"]) fails Problem { suggestion: "-h", .. }
+  expect refusal(runner, [each("--hepl", "--HELP", "-Help")]).suggestion == "--help"
+  expect refusal(runner, ["-H"]).suggestion == "-h"
 }
 
 test "a value, or what follows --, asks for no help, and nor does it once it's written" {
   arguments = ["-v", "run", "-s", "--help", "-t", "-h", "--", "--help"].map(word => word.bytes)
-  :record(record) = parse(arguments) else panic("the arguments asked for help")
-  written = argot.write(runner_table(), record)
+  :record(record) = parse_with_help(runner, arguments) else panic("the arguments asked for help")
+  written = write(runner, record)
   expect written == owned(["run", "--verbose=1", "--suffix=--help", "--tag=-h", "--", "--help"])
-  expect parse(written.map(argument => argument[..])) == :record(record)
+  expect parse_with_help(runner, written.map(argument => argument[..])) == :record(record)
 
-  expect parse(["run", "-sh", "a"]) == parse(["run", "--suffix=h", "a"])
-  expect parse(["run", "-sh", "a"]) is :record(_)
+  expect parse_with_help(runner, ["run", "-sh", "a"])
+    == parse_with_help(runner, ["run", "--suffix=h", "a"])
+  expect parse_with_help(runner, ["run", "-sh", "a"]) is :record(_)
 }
 
 test "help gives up its letter, and competes for an abbreviation even with what's hidden" {
   table = with_help(host_and_heap())
-  expect argot.parse(table, ["-h", "x"]).values == [text("x"), :flag(false)]
-  expect argot.parse_with_help(table, ["--he"]) fails Problem {
+  expect parse(table, ["-h", "x"]).values == [text("x"), :flag(false)]
+  expect parse_with_help(table, ["--he"]) fails Problem {
     reason: :ambiguous_option,
     message: "'--he' could be --heap or --help",
     ..,
   }
 
-  expect argot.parse_with_help(table, ["--hel"]) == help_for(none)
-  expect argot.write(table, argot.parse(table, ["--hea"])) == owned(["--heap"])
+  expect parse_with_help(table, ["--hel"]) == help_for(none)
+  expect write(table, parse(table, ["--hea"])) == owned(["--heap"])
 }
 
 test "with help off, --help is like any other word" {
   own = Table(host_and_heap() + [flag("help")])
-  expect argot.parse_with_help(own, ["--help"]) is :record(record)
-    and record.values[2] == :flag(true)
-  expect argot.parse_with_help(Table([]), [each("--help", "-h", "--hepl", "-H")]) fails Problem {
+  expect parse_with_help(own, ["--help"]) is :record(record) and record.values[2] == :flag(true)
+  expect parse_with_help(Table([]), [each("--help", "-h", "--hepl", "-H")]) fails Problem {
     reason: :unknown_option,
     suggestion: none,
     ..,
@@ -106,5 +108,5 @@ test "with help off, --help is like any other word" {
 }
 
 test "the call that only returns records refuses a request" {
-  expect argot.parse(runner_table(), ["run", "-h"]) fails Problem { reason: :help_requested, .. }
+  expect parse(runner, ["run", "-h"]) fails Problem { reason: :help_requested, .. }
 }

@@ -1,13 +1,14 @@
-import /argot
+import /argot { parse }
 import /src/edits { Edit, NewItem, NewValue, edited }
 import /src/option { Option }
 import /src/problem { Problem }
 import /src/record { Record }
 import /src/table { Table }
-import ./sample { batch_table, flag, index_of, owned, parse }
+import ./helpers { flag, owned }
+import ./tables { index_of, sample }
 
 fn after(arguments: [[u8]], changes: [Edit]) -> Record {
-  edited(batch_table(), parse(arguments), changes)
+  edited(sample, parse(sample, arguments), changes)
 }
 
 test "edits change what they name, and nothing else" {
@@ -17,43 +18,44 @@ test "edits change what they name, and nothing else" {
     :append(NewItem { option: index_of("env"), item: ['x'] }),
     :set_operands(owned(["-b"])),
   ]
-  expect after(["-vj8", "-lfile", "a"], changes) == parse(["-vj2", "-eLANG=C", "-ex", "--", "-b"])
+  expect after(["-vj8", "-lfile", "a"], changes)
+    == parse(sample, ["-vj2", "-eLANG=C", "-ex", "--", "-b"])
 }
 
 test "edits are made in order" {
   jobs = index_of("jobs")
   two = Edit.set(NewValue { option: jobs, value: :number(2) })
-  expect after(["-j8"], [two, :reset(jobs)]) == parse([])
-  expect after(["-j8"], [:reset(jobs), two]) == parse(["-j2"])
+  expect after(["-j8"], [two, :reset(jobs)]) == parse(sample, [])
+  expect after(["-j8"], [:reset(jobs), two]) == parse(sample, ["-j2"])
 }
 
 test "an item is appended even if the list already has it" {
   again = Edit.append(NewItem { option: index_of("env"), item: ['x'] })
-  expect after(["-ex"], [again, again]) == parse(["-ex", "-ex", "-ex"])
+  expect after(["-ex"], [again, again]) == parse(sample, ["-ex", "-ex", "-ex"])
 }
 
 test "the operands may be replaced with none" {
-  expect after(["a", "b"], [:set_operands([])]) == parse([])
+  expect after(["a", "b"], [:set_operands([])]) == parse(sample, [])
 }
 
 test "the operands outlast any change of subcommand" {
   two = Table([], ["run", "work"])
   command = each(none, some(0), some(1))
-  expect edited(two, argot.parse(two, ["run", "a"]), [:set_command(command)])
+  expect edited(two, parse(two, ["run", "a"]), [:set_command(command)])
     == Record { command, values: [], operands: owned(["a"]) }
 }
 
 test "a record that couldn't be written is refused, even if the edits would mend it" {
   jobs = index_of("jobs")
-  var record = parse([])
+  var record = parse(sample, [])
   record.values[jobs] = :number(65)
-  expect edited(batch_table(), record, [:reset(jobs)]) fails Problem { reason: :bad_value, .. }
+  expect edited(sample, record, [:reset(jobs)]) fails Problem { reason: :bad_value, .. }
 }
 
 test "only the outcome has to be free of conflicts" {
   hush = Edit.set(NewValue { option: index_of("quiet"), value: :flag(true) })
   expect after(["-v"], [hush]) fails Problem { reason: :conflict, .. }
-  expect after(["-v"], [hush, :reset(index_of("verbose"))]) == parse(["-q"])
+  expect after(["-v"], [hush, :reset(index_of("verbose"))]) == parse(sample, ["-q"])
 }
 
 test "a new subcommand keeps the options that it shares with the old one" {
@@ -63,10 +65,9 @@ test "a new subcommand keeps the options that it shares with the old one" {
     Option { ..flag("own"), commands: [0] },
   ]
   two = Table(options, ["run", "work"])
-  record = argot.parse(two, ["run", "--global", "--shared", "--own"])
-  expect edited(two, record, [:set_command(1)])
-    == argot.parse(two, ["work", "--global", "--shared"])
-  expect edited(two, record, [:set_command(none)]) == argot.parse(two, ["--global"])
+  record = parse(two, ["run", "--global", "--shared", "--own"])
+  expect edited(two, record, [:set_command(1)]) == parse(two, ["work", "--global", "--shared"])
+  expect edited(two, record, [:set_command(none)]) == parse(two, ["--global"])
 }
 
 test "an edit for what isn't in the table is refused" {

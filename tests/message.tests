@@ -1,10 +1,10 @@
-import /argot
+import /argot { parse, write }
 import /src/edits { NewItem, edited }
 import /src/option { Option }
 import /src/problem { Problem }
 import /src/record { Record }
 import /src/table { Conflict, Table }
-import ./sample { flag, text }
+import ./helpers { flag, refusal, text }
 
 // Each name has something that a terminal would act on.
 fn hostile() -> Table {
@@ -17,12 +17,9 @@ fn hostile() -> Table {
   Table(options, ["run\t"], [Conflict { first: 0, second: 1 }])
 }
 
-fn message(arguments: [[u8]]) -> Text {
-  _ = argot.parse(hostile(), arguments) catch problem { return problem.message }
-  panic("the arguments were accepted")
-}
+fn hostile_message(arguments: [[u8]]) -> Text { refusal(hostile(), arguments).message }
 
-test message {
+test hostile_message {
   ["-a"]        => `--a\x0ab needs a value`
   ["--no-a\nb"] => `--a\x0ab can't be negated`
   ["--a"]       => `'--a' could be --a\x0ab or --a\x1bc`
@@ -34,17 +31,17 @@ test message {
 }
 
 test "a name is escaped when a record or an edit is refused too" {
-  record = argot.parse(hostile(), [])
+  record = parse(hostile(), [])
   expect edited(hostile(), record, [:append(NewItem { option: 0, item: [] })]) fails problem
     and problem.message == `--a\x0ab doesn't hold a list`
 
   all_unset = Record { ..record, values: record.values.map(_ => :unset) }
-  expect argot.write(hostile(), all_unset) fails refusal
-    and refusal.message == `--a\x0ab needs text with no zero byte`
+  expect write(hostile(), all_unset) fails unwritten
+    and unwritten.message == `--a\x0ab needs text with no zero byte`
 }
 
 test "a suggestion is as it would be typed, and only the message escapes it" {
-  expect argot.parse(hostile(), ["run"]) fails Problem {
+  expect parse(hostile(), ["run"]) fails Problem {
     message: `unknown subcommand 'run' (did you mean 'run\x09'?)`,
     suggestion: "run\t",
     ..,

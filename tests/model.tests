@@ -1,13 +1,13 @@
 // Compares the parser with a slow, plain one that shares none of its code, on generated argument
 // lists and tables. It was written apart from src/grammar.stet, so it checks that too.
 
-import /argot { Parsed }
+import /argot { Parsed, parse, parse_with_help, write }
 import /src/line { HelpRequest }
 import /src/option { Bounds, Kind, Option, Value }
 import /src/problem { Problem }
 import /src/record { Record }
 import /src/table { Command, Conflict, Program, Table }
-import ./sample { flag, list, text }
+import ./helpers { flag, list, problem_of, text }
 
 // What a caller passes to make a table. The model reads this, and never the Table.
 pub data Declared {
@@ -208,16 +208,16 @@ fn first_missing(declared: Declared, record: Record) -> Size? {
 // Returns whether the arguments gave a record.
 fn compare(declared: Declared, table: Table, arguments: [Str]) -> Bool {
   bytes = arguments.map(argument => argument.bytes)
-  parsed: Parsed? = argot.parse_with_help(table, bytes) catch _ { none }
+  parsed: Parsed? = parse_with_help(table, bytes) catch _ { none }
   expect parsed == model(declared, arguments)
 
   some(:record(record)) = parsed else {
-    expect argot.parse(table, bytes) fails Problem { .. }
+    expect parse(table, bytes) fails Problem { .. }
     return false
   }
 
-  expect argot.parse(table, bytes) == record
-  written = argot.write(table, record)
+  expect parse(table, bytes) == record
+  written = write(table, record)
   expect model(declared, written.map(argument => argument.utf8() else panic("the words are ASCII")))
     == parsed
   true
@@ -432,31 +432,25 @@ fn ways_to_type(option: Option) -> List<Text> {
   ways
 }
 
-fn problem_with(table: Table, arguments: [Str]) -> Problem? {
-  bytes = arguments.map(argument => argument.bytes)
-  _ = argot.parse_with_help(table, bytes) catch problem { return problem }
-  none
-}
-
 test "a misplaced option is sent to just the subcommands that know it" (plan: Plan) {
   commands: List<Text> = ["run", "work", "status"]
   declared = Declared { ..Plan { ..plan, has_commands: true }.declared(), commands, conflicts: [] }
   options = declared.options_and_help()
   table = declared.table()
   for argument in options.flat_map(option => ways_to_type(option)) {
-    for problem in [problem_with(table, [argument]), problem_with(table, ["status", argument])] {
-      some(refusal) = problem else continue
-      if refusal.reason != :misplaced_option { continue }
+    for problem in [problem_of(table, [argument]), problem_of(table, ["status", argument])] {
+      some(refused) = problem else continue
+      if refused.reason != :misplaced_option { continue }
 
       var meant = List<Size>()
       for command, name in commands {
         found = option_meant(options, argument, command)
-        expect refusal.message.count("'{name}'") == if found is none { 0 } else { 1 }
+        expect refused.message.count("'{name}'") == if found is none { 0 } else { 1 }
         if found is some(index) { meant.push_unique(index) }
       }
 
       expect not meant.is_empty()
-      expect refusal.option == if meant.size == 1 { meant.first() } else { none }
+      expect refused.option == if meant.size == 1 { meant.first() } else { none }
     }
   }
 }
@@ -471,7 +465,7 @@ fn ways_to_change(table: Table, index: Size) -> List<Text> {
     "--{option.name}=2",
   ]
   ways.filter(way => {
-    record = argot.parse(table, [way.bytes]) catch _ { return false }
+    record = parse(table, [way.bytes]) catch _ { return false }
     record.values[index] != option.default_value
   })
 }
@@ -483,7 +477,7 @@ test "a conflict's message names the two spellings that were typed" (plan: Plan)
     table = Table(options, [], [Conflict { first, second }])
     for one in ways_to_change(table, first) {
       for other in ways_to_change(table, second) {
-        expect problem_with(table, [one, other])?.message
+        expect problem_of(table, [one, other])?.message
           == "{other.cut('=').0} can't be used with {one.cut('=').0}"
       }
     }
@@ -560,9 +554,10 @@ test "requiring options only refuses the records that lack one, and names the fi
 // Returns whether the arguments give a record where nothing is required.
 fn compare_requiring(strict: Declared, table: Table, lax_table: Table, arguments: [Str]) -> Bool {
   _ = compare(strict, table, arguments)
-  problem = problem_with(table, arguments)
-  record = argot.parse(lax_table, arguments.map(argument => argument.bytes)) catch _ {
-    expect problem == problem_with(lax_table, arguments)
+  bytes = arguments.map(argument => argument.bytes)
+  problem = problem_of(table, bytes)
+  record = parse(lax_table, bytes) catch _ {
+    expect problem == problem_of(lax_table, bytes)
     return false
   }
 

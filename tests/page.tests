@@ -1,14 +1,13 @@
-import /argot
+import /argot { parse }
 import /src/option { Bounds, Option }
 import /src/page { help_page }
 import /src/problem { Problem }
 import /src/table { Command, Conflict, Program, Table }
-import ./sample {
-  conv_table, flag, host_and_heap, list, make, required, run, runner_table, text, with_help, work,
-}
+import ./helpers { flag, list, required, text, with_help }
+import ./tables { conv, host_and_heap, make, run, runner, work }
 
 test "the main page has the subcommands and the global options" {
-  expect help_page(runner_table(), none, 80) == """
+  expect help_page(runner, none, 80) == """
     Usage: batch [OPTION]... COMMAND
 
     Divides files among workers.
@@ -33,7 +32,7 @@ test "the main page has the subcommands and the global options" {
 }
 
 test "a subcommand's page has its own options too" {
-  expect help_page(runner_table(), run, 80) == """
+  expect help_page(runner, run, 80) == """
     Usage: batch run [OPTION]... FILE...
 
     Start the workers.
@@ -64,7 +63,7 @@ test "a subcommand's page has its own options too" {
 }
 
 test "a hidden subcommand has a page" {
-  page = help_page(runner_table(), work, 80)
+  page = help_page(runner, work, 80)
   expect page.starts_with("Usage: batch work [OPTION]... FILE...\n\nOptions:\n")
   expect page.contains(
     "--shard=N\n      Which worker this is.\n      From 0 to 63.\n      Default: 0\n"
@@ -73,7 +72,7 @@ test "a hidden subcommand has a page" {
 }
 
 test "a page is refused for a subcommand that isn't the table's, or a table without help" {
-  expect help_page(runner_table(), each(2, -1), 80) fails Problem { reason: :unknown_command, .. }
+  expect help_page(runner, each(2, -1), 80) fails Problem { reason: :unknown_command, .. }
   expect help_page(with_help([]), 0, 80) fails Problem { reason: :unknown_command, .. }
   expect help_page(Table([], ["run"]), each(none, some(0)), 80) fails Problem {
     reason: :bad_table,
@@ -221,7 +220,7 @@ test "a value's word is shown only where there's a value" {
 }
 
 test "Required comes after an option's description, and before its other lines" {
-  expect help_page(conv_table(), make, 80) == """
+  expect help_page(conv, make, 80) == """
     Usage: conv make [OPTION]...
 
     Options:
@@ -241,7 +240,7 @@ test "Required comes after an option's description, and before its other lines" 
       --tag and --quiet
 
     """
-  expect not help_page(conv_table(), each(none, some(1)), 80).contains("Required")
+  expect not help_page(conv, each(none, some(1)), 80).contains("Required")
 }
 
 test "a global option is required on the main page too, unless it's hidden" {
@@ -259,8 +258,8 @@ test "a required option's negation isn't offered, though it's still parsed" {
   expect help_page(table, none, 80).lines().filter(line => line.starts_with("  -"))
     == ["  -o, --out=TEXT", "  --input=TEXT", "  --log=TEXT, --no-log", "  -h, --help"]
 
-  expect argot.parse(table, ["--no-out", "--out=x", "--input=a"]).values[0] == text("x")
-  expect argot.parse(table, ["--out=x", "--no-out", "--input=a"]) fails Problem {
+  expect parse(table, ["--no-out", "--out=x", "--input=a"]).values[0] == text("x")
+  expect parse(table, ["--out=x", "--no-out", "--input=a"]) fails Problem {
     message: "--out is required",
     ..,
   }

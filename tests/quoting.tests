@@ -1,11 +1,11 @@
 // What's in quotation marks, on a page or in a message.
 
-import /argot
+import /argot { parse }
 import /src/option { Kind, Option, Value }
 import /src/page { help_page }
 import /src/problem { Problem }
 import /src/table { Table }
-import ./sample { flag, list, owned, text, with_help }
+import ./helpers { flag, list, owned, refusal, text, with_help }
 
 // What follows `start` in the line of an option's page that begins with it.
 fn detail(option: Option, start: Str) -> Text {
@@ -35,13 +35,13 @@ test "what isn't quoted is shown as it is" {
 
 test "a message quotes choices, what was typed and a suggestion alike" {
   table = Table([Option { name: "mood", kind: :choice(["it's", "calm"]), default_value: :unset }])
-  expect argot.parse(table, ["--mood=its"]) fails Problem {
+  expect parse(table, ["--mood=its"]) fails Problem {
     message: `--mood needs one of 'it\'s', 'calm', not 'its' (did you mean 'it\'s'?)`,
     suggestion: "it's",
     ..,
   }
 
-  expect argot.parse(table, [`--mood=a\b`]) fails Problem {
+  expect parse(table, [`--mood=a\b`]) fails Problem {
     message: `--mood needs one of 'it\'s', 'calm', not 'a\\b'`,
     ..,
   }
@@ -76,13 +76,9 @@ fn read_values(shown: Str) -> (List<List<u8>>, Text) {
   }
 }
 
-// The values that are quoted just after the first `start` in the refusal of these arguments.
-fn values_after(start: Str, table: Table, arguments: [[u8]]) -> List<List<u8>> {
-  _ = argot.parse(table, arguments) catch problem {
-    return read_values(problem.message.cut_text(start).1 else panic("{problem.message}")).0
-  }
-
-  panic("the arguments were accepted")
+// The values that a problem's message quotes just after the first `start`.
+fn quoted_after(start: Str, problem: Problem) -> List<List<u8>> {
+  read_values(problem.message.cut_text(start).1 else panic("{problem.message}")).0
 }
 
 // Values are made of what could pass for an escape, or for the end of one value and the next's
@@ -130,11 +126,11 @@ test "whatever a message quotes reads back as it was declared or typed" (
   ]
   table = Table(options, [word])
   (choice, long) = (concat(["--a=", typed]), concat(["--", typed]))
-  expect values_after("one of ", table, [choice]) == owned([word, word + "'"])
-  expect values_after(", not ", table, [choice]) == [typed]
-  expect values_after("unknown option ", table, [long]) == [long]
-  expect values_after("unknown subcommand ", table, [typed]) == [typed]
-  expect values_after("did you mean ", table, [word + "?"]) == owned([word])
-  expect values_after("the subcommand ", table, ["--{word}1"]) == owned([word])
-  expect values_after("", table, ["--{word}"]) == owned(["--{word}"])
+  expect quoted_after("one of ", refusal(table, [choice])) == owned([word, word + "'"])
+  expect quoted_after(", not ", refusal(table, [choice])) == [typed]
+  expect quoted_after("unknown option ", refusal(table, [long])) == [long]
+  expect quoted_after("unknown subcommand ", refusal(table, [typed])) == [typed]
+  expect quoted_after("did you mean ", refusal(table, [word + "?"])) == owned([word])
+  expect quoted_after("the subcommand ", refusal(table, ["--{word}1"])) == owned([word])
+  expect quoted_after("", refusal(table, ["--{word}"])) == owned(["--{word}"])
 }

@@ -1,40 +1,33 @@
-import /argot
+import /argot { Parsed, parse, parse_with_help, write }
 import /src/edits { Edit, NewValue, edited }
 import /src/line { HelpRequest }
 import /src/option { Option }
 import /src/problem { Problem }
-import /src/record { Record }
 import /src/table { Command, Conflict, Program, Table }
-import ./sample { conv_options, conv_table, flag, list, make, owned, required, text }
+import ./helpers { flag, list, owned, problem_of, required, text }
+import ./tables { conv, conv_options, conv_with, make }
 
 const out = 1
 const size = 2
-
-fn parse(arguments: [[u8]]) -> Record { argot.parse(conv_table(), arguments) }
 
 fn missing(name: Str, option: Size) -> Problem {
   Problem { reason: :missing_option, message: "--{name} is required", option }
 }
 
-fn refusal(table: Table, arguments: [[u8]]) -> Problem? {
-  _ = argot.parse_with_help(table, arguments) catch problem { return problem }
-  none
-}
-
-fn conv_refusal(arguments: [[u8]]) -> Problem? { refusal(conv_table(), arguments) }
+fn conv_problem(arguments: [[u8]]) -> Problem? { problem_of(conv, arguments) }
 
 test "any spelling gives a required option its value, which may be empty" {
-  record = parse(["make", "-o", "x", "--si", "3", "a"])
+  record = parse(conv, ["make", "-o", "x", "--si", "3", "a"])
   expect record.values[out] == text("x") and record.values[size] == :number(3)
   expect record.operands == owned(["a"])
-  expect argot.write(conv_table(), record) == owned(["make", "--out=x", "--size=3", "a"])
+  expect write(conv, record) == owned(["make", "--out=x", "--size=3", "a"])
 
-  empty = parse(["make", "--size=3", "--out="])
+  empty = parse(conv, ["make", "--size=3", "--out="])
   expect empty.values[out] == text("")
-  expect argot.write(conv_table(), empty) == owned(["make", "--out=", "--size=3"])
+  expect write(conv, empty) == owned(["make", "--out=", "--size=3"])
 }
 
-test conv_refusal {
+test conv_problem {
   ["make", "a"]                           => missing("out", out)
   ["make", "--size=3", "--", "--out=x"]   => missing("out", out)
   ["make", "-o", "x"]                     => missing("size", size)
@@ -49,17 +42,17 @@ test conv_refusal {
 }
 
 test "any other fault is reported first" {
-  expect parse(["make", "--size=0"]) fails Problem { reason: :bad_value, option: 2, .. }
-  expect parse(["make", "-q", "--tag=a"]) fails Problem { reason: :conflict, .. }
-  expect parse(["make", "-o"]) fails Problem { reason: :missing_value, .. }
-  expect parse(["make", "--outt=x", "--size=3"]) fails Problem {
+  expect parse(conv, ["make", "--size=0"]) fails Problem { reason: :bad_value, option: 2, .. }
+  expect parse(conv, ["make", "-q", "--tag=a"]) fails Problem { reason: :conflict, .. }
+  expect parse(conv, ["make", "-o"]) fails Problem { reason: :missing_value, .. }
+  expect parse(conv, ["make", "--outt=x", "--size=3"]) fails Problem {
     reason: :unknown_option,
     suggestion: "--out",
     ..,
   }
 
   verbose = Option { name: "verbose", letter: 'v', kind: :count(1), default_value: :number(0) }
-  expect argot.parse(conv_table(conv_options() + [verbose]), ["make", "-vv"]) fails Problem {
+  expect parse(conv_with(conv_options() + [verbose]), ["make", "-vv"]) fails Problem {
     reason: :bad_value,
     option: 4,
     ..,
@@ -67,17 +60,17 @@ test "any other fault is reported first" {
 }
 
 test "a missing option doesn't stop help" {
-  request = argot.Parsed.help(HelpRequest { command: make })
-  expect argot.parse_with_help(conv_table(), ["make", "--help"]) == request
-  expect argot.parse_with_help(conv_table(), ["-h", "make"]) == request
-  expect parse(["make", "--help"]) fails Problem { reason: :help_requested, .. }
+  request = Parsed.help(HelpRequest { command: make })
+  expect parse_with_help(conv, ["make", "--help"]) == request
+  expect parse_with_help(conv, ["-h", "make"]) == request
+  expect parse(conv, ["make", "--help"]) fails Problem { reason: :help_requested, .. }
 }
 
-fn input_refusal(arguments: [[u8]]) -> Problem? {
-  refusal(Table([Option { ..required("input", :list), is_hidden: true }], ["run"]), arguments)
+fn input_problem(arguments: [[u8]]) -> Problem? {
+  problem_of(Table([Option { ..required("input", :list), is_hidden: true }], ["run"]), arguments)
 }
 
-test input_refusal {
+test input_problem {
   ["--input=a", "run"]              => none
   ["run", "--in", "a", "--in", "b"] => none
   ["run"]                           => missing("input", 0)
@@ -92,27 +85,27 @@ test "an option isn't required for having the name of another subcommand's" {
   mode = required("mode", :choice(["", "fast"]))
   options = [Option { ..mode, commands: [0], is_required: false }, Option { ..mode, commands: [1] }]
   table = Table(options, ["run", "work"])
-  expect refusal(table, ["run"]) is none and refusal(table, ["work", "--mode="]) is none
-  expect refusal(table, ["work"]) == missing("mode", 1)
+  expect problem_of(table, ["run"]) is none and problem_of(table, ["work", "--mode="]) is none
+  expect problem_of(table, ["work"]) == missing("mode", 1)
 }
 
 test "the message escapes the name" {
-  expect refusal(Table([required("a\nb", :text)]), []) == missing(`a\x0ab`, 0)
+  expect problem_of(Table([required("a\nb", :text)]), []) == missing(`a\x0ab`, 0)
 }
 
 test "conv's table can't require a flag or a count" {
   var options = conv_options()
   options[0].is_required = true
-  expect conv_table(options) fails Problem { reason: :bad_table, option: 0, .. }
+  expect conv_with(options) fails Problem { reason: :bad_table, option: 0, .. }
 
   count = Option { name: "verbose", kind: :count(3), default_value: :number(0), is_required: true }
-  expect conv_table(conv_options() + [count]) fails Problem { reason: :bad_table, option: 4, .. }
+  expect conv_with(conv_options() + [count]) fails Problem { reason: :bad_table, option: 4, .. }
 }
 
 // ## Conflicts
 
 // Why a table is refused, which has to be the same with help on and off.
-fn table_refusal(options: [Option], first: Size, second: Size) -> Problem? {
+fn table_problem(options: [Option], first: Size, second: Size) -> Problem? {
   conflicts = [Conflict { first, second }]
   commands = [Command { name: "make" }, Command { name: "list" }]
   _ = Table.with_help(Program { name: "x" }, options, commands, conflicts) catch problem {
@@ -137,42 +130,42 @@ test "a required option can't be in a conflict, whatever the subcommands" {
   }
 
   (first, second) = each((0, 1), (1, 0))
-  expect table_refusal(options, first, second) == in_conflict("out", 1)
+  expect table_problem(options, first, second) == in_conflict("out", 1)
 
   options[1].is_required = false
-  expect table_refusal(options, first, second) is none
+  expect table_problem(options, first, second) is none
 }
 
 test "of two required options in a conflict, the first in the table is named" {
-  expect table_refusal([required("a", :text), required("b", :text)], 1, 0) == in_conflict("a", 0)
+  expect table_problem([required("a", :text), required("b", :text)], 1, 0) == in_conflict("a", 0)
 }
 
 test "a table that requires one option may have a conflict between others" {
-  expect table_refusal([required("out", :text), flag("quiet"), flag("loud")], 1, 2) is none
+  expect table_problem([required("out", :text), flag("quiet"), flag("loud")], 1, 2) is none
 }
 
 // ## Writing and editing
 
 test "a record that lacks a required option isn't written, since it wouldn't parse back" {
-  var record = parse(["make", "-ox", "--size=3"])
+  var record = parse(conv, ["make", "-ox", "--size=3"])
   record.values[size] = :unset
-  expect argot.write(conv_table(), record) fails problem and problem == missing("size", size)
+  expect write(conv, record) fails problem and problem == missing("size", size)
 
   record.values[0] = :flag(true)
   record.values[3] = list(["a"])
-  expect argot.write(conv_table(), record) fails Problem { reason: :conflict, .. }
+  expect write(conv, record) fails Problem { reason: :conflict, .. }
 }
 
 test "edits have to leave what's required, but may lack it on the way" {
-  table = conv_table()
-  record = parse(["make", "-ox", "--size=3"])
+  table = conv
+  record = parse(conv, ["make", "-ox", "--size=3"])
   set_out = Edit.set(NewValue { option: out, value: text("x") })
   set_size = Edit.set(NewValue { option: size, value: :number(3) })
   expect edited(table, record, [:reset(out)]) fails problem and problem == missing("out", out)
   expect edited(table, record, [:reset(out), set_out]) == record
-  expect edited(table, record, [:set_command(1)]) == parse(["list"])
+  expect edited(table, record, [:set_command(1)]) == parse(conv, ["list"])
 
-  expect edited(table, parse(["list"]), [:set_command(make), set_out]) fails lack
+  expect edited(table, parse(conv, ["list"]), [:set_command(make), set_out]) fails lack
     and lack == missing("size", size)
-  expect edited(table, parse(["list"]), [:set_command(make), set_out, set_size]) == record
+  expect edited(table, parse(conv, ["list"]), [:set_command(make), set_out, set_size]) == record
 }

@@ -1,21 +1,14 @@
 // Suggestions for words in any alphabet.
 
 import unicode
-import /argot
 import /src/option { Option }
 import /src/table { Table }
-
-fn unset_text(name: Str) -> Option { Option { name, kind: :text, default_value: :unset } }
-
-fn suggestion_in(table: Table, argument: [u8]) -> Text? {
-  _ = argot.parse(table, [argument]) catch problem { return problem.suggestion }
-  panic("the argument was accepted")
-}
+import ./helpers { refusal, unset_text }
 
 fn suggestion(argument: [u8]) -> Text? {
   options = ["limit", "вывод", "été", "出力形式"].map(name => unset_text(name))
   ok = Option { name: "ok", kind: :choice(["да", "нет"]), default_value: :unset }
-  suggestion_in(Table(options + [ok], ["старт"]), argument)
+  refusal(Table(options + [ok], ["старт"]), [argument]).suggestion
 }
 
 test suggestion {
@@ -79,14 +72,15 @@ fn mistyped(word: [Letter], slips: [Slip]) -> List<Key> {
 // The word that's suggested, which has to be the same for an option, a subcommand and a choice.
 // What's typed has to be none of the words.
 fn suggested(words: [Text], typed: [u8]) -> Size? {
-  command = suggestion_in(Table([], words), typed)
+  command = refusal(Table([], words), [typed]).suggestion
   choice = Option { name: "ok", kind: :choice(words), default_value: :unset }
-  expect suggestion_in(Table([choice]), concat(["--ok=", typed])) == command
+  expect refusal(Table([choice]), [concat(["--ok=", typed])]).suggestion == command
 
   // The start of an option's name is an abbreviation, and not a slip.
   if not words.any(word => word.bytes.starts_with(typed)) {
     options = words.map(name => Option { name, kind: :text, default_value: :text([]) })
-    expect suggestion_in(Table(options), concat(["--", typed])) == command.map(word => "--{word}")
+    expect refusal(Table(options), [concat(["--", typed])]).suggestion
+      == command.map(word => "--{word}")
   }
 
   words.find(try command)

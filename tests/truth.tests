@@ -1,14 +1,13 @@
 // Reads the pages of generated tables as a user would, and tries what they say on the parser.
 
-import /argot
+import /argot { parse, parse_with_help, write }
 import /src/line { HelpRequest }
 import /src/option { Option, Value }
 import /src/page { help_page }
-import /src/problem { Problem }
 import /src/record { Record }
 import /src/table { Command, Conflict, Program, Table }
+import ./helpers { list, text }
 import ./model { Plan }
-import ./sample { list, text }
 
 // A page, and the place in an argument list that it describes.
 data Place { table: Table, command: Size?, page: Text }
@@ -31,7 +30,7 @@ fn Place.arguments(self, words: [Text]) -> List<[u8]> {
 }
 
 fn Place.record(self, words: [Text]) -> Record? {
-  argot.parse(@table, @arguments(words)) catch _ { none }
+  parse(@table, @arguments(words)) catch _ { none }
 }
 
 // The lines under a title, without their first two spaces.
@@ -70,7 +69,7 @@ fn Place.accepted(self) -> List<Size> {
   for index, option in @table.options {
     var record = @record([]) else panic("a subcommand is accepted by itself")
     record.values[index] = other_value(option)
-    _ = argot.write(@table, record) catch _ { continue }
+    _ = write(@table, record) catch _ { continue }
     accepted.push(index)
   }
 
@@ -161,7 +160,7 @@ test "a page lists each unhidden option that's accepted there, as the parser tak
     var entries = place.entries()
     help = entries.pop() else panic("help is listed")
     for spelling in help.spellings {
-      expect argot.parse_with_help(place.table, place.arguments([spelling]))
+      expect parse_with_help(place.table, place.arguments([spelling]))
         == :help(HelpRequest { command: place.command })
     }
 

@@ -1,15 +1,16 @@
-import /argot
+import /argot { parse, write }
 import /src/option { Option, Value }
 import /src/problem { Problem }
 import /src/record { Record }
 import /src/table { Table }
-import ./sample { batch_table, flag, index_of, list, owned, parse, text }
+import ./helpers { flag, list, owned, text }
+import ./tables { index_of, sample }
 
 // Parses the arguments and writes them again, with a space between each two.
 fn rewritten(arguments: [[u8]]) -> Text {
-  record = parse(arguments)
-  written = argot.write(batch_table(), record)
-  expect parse(written.map(argument => argument[..])) == record
+  record = parse(sample, arguments)
+  written = write(sample, record)
+  expect parse(sample, written.map(argument => argument[..])) == record
   written.map(argument => argument.utf8_lossy()).join(" ")
 }
 
@@ -41,23 +42,21 @@ test "-- is written only if an operand needs it" {
   expect rewritten(["--", "--"]) == "-- --"
 }
 
-fn with_commands() -> Table {
-  Table([Option { ..flag("force"), commands: [0] }], ["run", "work"])
-}
+const two_commands = Table([Option { ..flag("force"), commands: [0] }], ["run", "work"])
 
 test "the subcommand comes first, and an operand can't pass for one" {
   record = Record { command: 0, values: [:flag(true)], operands: owned(["work"]) }
-  expect argot.write(with_commands(), record) == owned(["run", "--force", "work"])
-  expect argot.write(with_commands(), Record { ..record, command: none, values: [:flag(false)] })
+  expect write(two_commands, record) == owned(["run", "--force", "work"])
+  expect write(two_commands, Record { ..record, command: none, values: [:flag(false)] })
     == owned(["--", "work"])
 }
 
 // ## Records that can't be written
 
 fn write_with(name: Str, value: Value) -> List<List<u8>> {
-  var record = parse(["-v"])
+  var record = parse(sample, ["-v"])
   record.values[index_of(name)] = value
-  argot.write(batch_table(), record)
+  write(sample, record)
 }
 
 test "a value that its option doesn't allow is refused" {
@@ -80,18 +79,18 @@ test "the refusal says what the option needs" {
 
 test "a conflict, or an operand that would be cut short, is refused" {
   expect write_with("quiet", :flag(true)) fails Problem { reason: :conflict, .. }
-  expect argot.write(batch_table(), Record {
-    ..parse([]),
-    operands: owned(["a\0b"]),
-  }) fails Problem { reason: :bad_value, .. }
+  expect write(sample, Record { ..parse(sample, []), operands: owned(["a\0b"]) }) fails Problem {
+    reason: :bad_value,
+    ..,
+  }
 }
 
 test "another subcommand's option is refused, and not dropped" {
   record = Record { command: each(some(1), none), values: [:flag(true)], operands: [] }
-  expect argot.write(with_commands(), record) fails Problem { reason: :misplaced_option, .. }
+  expect write(two_commands, record) fails Problem { reason: :misplaced_option, .. }
 }
 
 test "a record for some other table is refused" {
-  record = each(parse([]), Record { command: 2, values: [:flag(false)], operands: [] })
-  expect argot.write(with_commands(), record) fails Problem { reason: :bad_record, .. }
+  record = each(parse(sample, []), Record { command: 2, values: [:flag(false)], operands: [] })
+  expect write(two_commands, record) fails Problem { reason: :bad_record, .. }
 }

@@ -1,20 +1,13 @@
-// A batch runner's table, and helpers for the tests that use it.
+// The tables that several files of tests use.
 
-import /argot
-import /src/option { Bounds, Kind, Option, Value }
-import /src/problem { Problem }
-import /src/record { Record }
+import /src/option { Bounds, Option }
 import /src/table { Command, Conflict, Program, Table }
+import ./helpers { flag, list, required, text }
 
-pub fn flag(name: Str) -> Option { Option { name, kind: :flag, default_value: :flag(false) } }
+// It has an option of every kind, and no subcommands or help.
+pub const sample = sample_table()
 
-pub fn text(bytes: [u8]) -> Value { :text(bytes) }
-
-pub fn list(items: [[u8]]) -> Value { :list(owned(items)) }
-
-pub fn owned(items: [[u8]]) -> List<List<u8>> { items.map(item => copy item) }
-
-pub fn batch_table() -> Table {
+fn sample_table() -> Table {
   any_int = Bounds { min: Int.min_value(), max: Int.max_value() }
   options = [
     Option { name: "verbose", letter: 'v', kind: :count(3), default_value: :number(0) },
@@ -36,18 +29,9 @@ pub fn batch_table() -> Table {
   Table(options, conflicts: [Conflict { first: 0, second: 1 }])
 }
 
-pub fn parse(arguments: [[u8]]) -> Record { argot.parse(batch_table(), arguments) }
-
+// Where an option is in `sample`.
 pub fn index_of(name: Str) -> Size {
-  batch_table().options.find_where(option => option.name == name) else panic("no option {name}")
-}
-
-// The value that these arguments give to an option.
-pub fn value(name: Str, arguments: [[u8]]) -> Value { parse(arguments).values[index_of(name)] }
-
-pub fn refusal(arguments: [[u8]]) -> Problem {
-  _ = parse(arguments) catch problem { return problem }
-  panic("the arguments were accepted")
+  sample.options.find_where(option => option.name == name) else panic("no option {name}")
 }
 
 // ## Tables with help
@@ -56,7 +40,9 @@ pub const run = 0
 pub const work = 1
 
 // The table in hosts/c/batch.c.
-pub fn runner_table() -> Table {
+pub const runner = runner_table()
+
+fn runner_table() -> Table {
   options = [
     Option {
       name: "verbose",
@@ -108,8 +94,6 @@ pub fn runner_table() -> Table {
   Table.with_help(program, options, commands, [Conflict { first: 0, second: 1 }])
 }
 
-pub fn with_help(options: [Option]) -> Table { Table.with_help(Program { name: "x" }, options) }
-
 // Each of these competes with help.
 pub fn host_and_heap() -> List<Option> {
   [
@@ -123,7 +107,9 @@ pub fn host_and_heap() -> List<Option> {
 pub const make = 0
 
 // Its subcommands are `make` and `list`.
-pub fn conv_table(options: [Option] = conv_options()) -> Table {
+pub const conv = conv_with(conv_options())
+
+pub fn conv_with(options: [Option]) -> Table {
   commands = [Command { name: "make" }, Command { name: "list" }]
   Table.with_help(Program { name: "conv" }, options, commands, [Conflict { first: 3, second: 0 }])
 }
@@ -140,9 +126,4 @@ pub fn conv_options() -> List<Option> {
     Option { ..required("size", :number(Bounds { min: 1, max: 9 })), commands: [make] },
     Option { name: "tag", kind: :list, default_value: list([]), commands: [make] },
   ]
-}
-
-pub fn required(name: Str, kind: Kind) -> Option {
-  default_value: Value = if kind is :list { list([]) } else { :unset }
-  Option { name, kind, default_value, is_required: true }
 }
