@@ -239,38 +239,3 @@ test "a number that's typed as its default passes a conflict, unless the default
   strict = Table([Option { ..jobs, default_value: :unset }, flag("serial")], [], conflicts)
   expect parse(strict, ["--jobs=1", "--serial"]) fails Problem { reason: :conflict, .. }
 }
-
-// ## Suggestions
-
-fn suggestion(argument: Str) -> Text? { refusal(sample, [argument]).suggestion }
-
-test suggestion {
-  "--verbsoe"        => "--verbose"
-  "--colour"         => "--color"
-  "--no-colour"      => "--no-color"
-  "--log_level=info" => "--log-level"
-  "--JOBS=2"         => "--jobs"
-  "--log-level=deb"  => "debug"
-  "--log-level=inof" => "info"
-  "-quiet"           => "--quiet"
-  "-offset=3"        => "--offset"
-  "-qiuet"           => "--quiet"
-  "-V"               => "-v"
-  "--zebra"          => none
-  "--log-level="     => none
-  "-z"               => none
-}
-
-test "a suggestion may be for any option in a large table" {
-  many = Table(List.filled_by(100, i => flag("option-{i}")) + [flag("zebra")])
-  expect parse(many, ["--zerba"]) fails Problem { suggestion: "--zebra", .. }
-}
-
-test "a slip is refused, and the message has the suggestion" {
-  expect refusal(sample, ["--jbos=2"]) == Problem {
-    reason: :unknown_option,
-    message: "unknown option '--jbos' (did you mean '--jobs'?)",
-    suggestion: "--jobs",
-    argument: 0,
-  }
-}

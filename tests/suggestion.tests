@@ -1,17 +1,55 @@
-// Suggestions for words in any alphabet.
+// Which spelling is suggested for a slip: examples first, and then slips in every alphabet.
 
 import unicode
+import /argot { parse }
 import /src/option { Option }
+import /src/problem { Problem }
 import /src/table { Table }
-import ./helpers { refusal, unset_text }
+import ./helpers { flag, refusal, unset_text }
+import ./tables { sample }
 
-fn suggestion(argument: [u8]) -> Text? {
+fn suggestion(argument: Str) -> Text? { refusal(sample, [argument]).suggestion }
+
+test suggestion {
+  "--verbsoe"        => "--verbose"
+  "--colour"         => "--color"
+  "--no-colour"      => "--no-color"
+  "--log_level=info" => "--log-level"
+  "--JOBS=2"         => "--jobs"
+  "--log-level=deb"  => "debug"
+  "--log-level=inof" => "info"
+  "-quiet"           => "--quiet"
+  "-offset=3"        => "--offset"
+  "-qiuet"           => "--quiet"
+  "-V"               => "-v"
+  "--zebra"          => none
+  "--log-level="     => none
+  "-z"               => none
+}
+
+test "a suggestion may be for any option in a large table" {
+  many = Table(List.filled_by(100, i => flag("option-{i}")) + [flag("zebra")])
+  expect parse(many, ["--zerba"]) fails Problem { suggestion: "--zebra", .. }
+}
+
+test "a slip is refused, and the message has the suggestion" {
+  expect refusal(sample, ["--jbos=2"]) == Problem {
+    reason: :unknown_option,
+    message: "unknown option '--jbos' (did you mean '--jobs'?)",
+    suggestion: "--jobs",
+    argument: 0,
+  }
+}
+
+// ## Words that aren't ASCII
+
+fn non_ascii_suggestion(argument: [u8]) -> Text? {
   options = ["limit", "вывод", "été", "出力形式"].map(name => unset_text(name))
   ok = Option { name: "ok", kind: :choice(["да", "нет"]), default_value: :unset }
   refusal(Table(options + [ok], ["старт"]), [argument]).suggestion
 }
 
-test suggestion {
+test non_ascii_suggestion {
   "--ВЫВОД"    => "--вывод"
   "--ввыод"    => "--вывод"
   "--ÉTÉ"      => "--été"
@@ -25,7 +63,7 @@ test suggestion {
   "--lmit"     => "--limit"
 }
 
-// ## Every alphabet
+// ## Generated slips
 
 // Each has three letters, their capitals if it has any, and a character that's in no word.
 table Alphabet | small: Str | capital: Str | stray: [u8] {
