@@ -4,7 +4,10 @@ import /src/line { HelpRequest }
 import /src/option { Option }
 import /src/problem { Problem }
 import /src/table { Command, Conflict, Program, Table }
+import ./comparison { compare }
 import ./helpers { flag, list, owned, problem_of, required, text }
+import ./model { first_missing }
+import ./plans { Declared, Plan }
 import ./tables { conv, conv_options, conv_with, make }
 
 const out = 1
@@ -168,4 +171,73 @@ test "edits have to leave what's required, but may lack it on the way" {
   expect edited(table, parse(conv, ["list"]), [:set_command(make), set_out]) fails lack
     and lack == missing("size", size)
   expect edited(table, parse(conv, ["list"]), [:set_command(make), set_out, set_size]) == record
+}
+
+// ## Generated tables
+
+test "a table is refused for the first required option that's in a conflict" (
+  plan: Plan,
+  spared: u8,
+) {
+  lax = plan.declared()
+  strict = Declared { ..lax, options: Declared { ..lax, conflicts: [] }.requiring(spared).options }
+  for index, option in strict.options {
+    if option.is_required and strict.is_in_conflict(index) {
+      message = "option '{option.name}' can't be required and in a conflict"
+      expect strict.table() fails problem
+        and problem == Problem { reason: :bad_table, message, option: index }
+      return
+    }
+  }
+
+  expect strict.table() succeeds
+}
+
+fn mentions_of(option: Option) -> List<Text> {
+  name = option.name
+  ["--{name}=1", "--{name}=", "--{name}", "--no-{name}"]
+}
+
+type Picks = List<u8> where it.size <= 40
+
+test "requiring options only refuses the records that lack one, and names the first" (
+  plan: Plan,
+  spared: u8,
+  picks: Picks,
+) {
+  lax = plan.declared()
+  strict = lax.requiring(spared)
+  (lax_table, strict_table) = (lax.table(), strict.table())
+  mentions = lax.options.flat_map(option => mentions_of(option)) + ["x", "--help"]
+  one_each = lax.options.map(option => "--{option.name}=1")
+  for start in ["-"] + lax.commands {
+    var arguments = List<Str>()
+    if start != "-" { arguments.push(start) }
+
+    // An empty list, then one that comes to have all that's required, and then anything.
+    _ = compare_requiring(strict, strict_table, lax_table, arguments)
+    for word in one_each + picks.map(pick => mentions[Int(pick) % mentions.size]) {
+      arguments.push(word)
+      if not compare_requiring(strict, strict_table, lax_table, arguments) { _ = arguments.pop() }
+    }
+  }
+}
+
+// Returns whether the arguments give a record where nothing is required.
+fn compare_requiring(strict: Declared, table: Table, lax_table: Table, arguments: [Str]) -> Bool {
+  _ = compare(strict, table, arguments)
+  bytes = arguments.map(argument => argument.bytes)
+  problem = problem_of(table, bytes)
+  record = parse(lax_table, bytes) catch _ {
+    expect problem == problem_of(lax_table, bytes)
+    return false
+  }
+
+  expect problem == first_missing(strict, record).map(option => Problem {
+    reason: :missing_option,
+    message: "--{strict.options[option].name} is required",
+    option,
+  })
+
+  true
 }

@@ -7,7 +7,7 @@ import /src/page { help_page }
 import /src/record { Record }
 import /src/table { Command, Conflict, Program, Table }
 import ./helpers { list, text }
-import ./model { Plan }
+import ./plans { Plan, changing }
 
 // A page, and the place in an argument list that it describes.
 data Place { table: Table, command: Size?, page: Text }
@@ -220,15 +220,6 @@ test "a page offers just the spellings that a whole list can end with, whatever 
       expect entries[position].spellings.map(shown => copy shown.cut('=').0.trim_suffix("["))
         == usable
     }
-  }
-}
-
-// The argument that takes an option off its default, given how Not together would name it.
-fn changing(option: Option) -> Text {
-  match option.default_value {
-    :flag(true) => "--no-{option.name}"
-    :flag(false) => "--{option.name}"
-    else => "--{option.name}={if option.kind is :count(_) | :number(_) { 2 } else { 1 }}"
   }
 }
 
