@@ -21,10 +21,8 @@ pub fn compare(declared: Declared, table: Table, arguments: [Str]) -> Bool {
 
   expect parse(table, bytes) == record
   written = write(table, record)
-  expect model_parse(
-    declared,
-    written.map(argument => argument.utf8() else panic("the words are ASCII")),
-  ) == parsed
+  texts = written.map(argument => argument.utf8() else panic("the words are ASCII"))
+  expect model_parse(declared, texts) == parsed
   true
 }
 

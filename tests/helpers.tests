@@ -37,3 +37,30 @@ pub fn problem_of(table: Table, arguments: [[u8]]) -> Problem? {
 pub fn refusal(table: Table, arguments: [[u8]]) -> Problem {
   problem_of(table, arguments) else panic("the arguments were accepted")
 }
+
+// Reads quoted values with commas between them as a user would, and returns them and what follows.
+pub fn read_values(shown: Str) -> (List<List<u8>>, Text) {
+  var values = List<List<u8>>(), at = 0
+  loop {
+    expect shown[at] == '\''
+    var value = List<u8>()
+    at += 1
+    while shown[at] != '\'' {
+      if shown[at] != '\\' {
+        value.push(shown[at])
+        at += 1
+      } else if shown[at + 1] == 'x' {
+        value.push(u8(shown[at + 2..at + 4].parse_digits(16) else panic("two hex digits follow")))
+        at += 4
+      } else {
+        expect shown[at + 1] is '\'' | '\\'
+        value.push(shown[at + 1])
+        at += 2
+      }
+    }
+
+    values.push(value)
+    if not shown[at..].starts_with("', '") { return (values, copy shown[at + 1..]) }
+    at += 3
+  }
+}

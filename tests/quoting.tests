@@ -5,7 +5,7 @@ import /src/option { Kind, Option, Value }
 import /src/page { help_page }
 import /src/problem { Problem }
 import /src/table { Table }
-import ./helpers { flag, list, owned, refusal, text, with_help }
+import ./helpers { flag, list, owned, read_values, refusal, text, with_help }
 
 // What follows `start` in the line of an option's page that begins with it.
 fn detail(option: Option, start: Str) -> Text {
@@ -48,33 +48,6 @@ test "a message quotes choices, what was typed and a suggestion alike" {
 }
 
 // ## Reading back
-
-// Reads quoted values with commas between them as a user would, and returns them and what follows.
-fn read_values(shown: Str) -> (List<List<u8>>, Text) {
-  var values = List<List<u8>>(), at = 0
-  loop {
-    expect shown[at] == '\''
-    var value = List<u8>()
-    at += 1
-    while shown[at] != '\'' {
-      if shown[at] != '\\' {
-        value.push(shown[at])
-        at += 1
-      } else if shown[at + 1] == 'x' {
-        value.push(u8(shown[at + 2..at + 4].parse_digits(16) else panic("two hex digits follow")))
-        at += 4
-      } else {
-        expect shown[at + 1] is '\'' | '\\'
-        value.push(shown[at + 1])
-        at += 2
-      }
-    }
-
-    values.push(value)
-    if not shown[at..].starts_with("', '") { return (values, copy shown[at + 1..]) }
-    at += 3
-  }
-}
 
 // The values that a problem's message quotes just after the first `start`.
 fn quoted_after(start: Str, problem: Problem) -> List<List<u8>> {

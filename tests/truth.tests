@@ -6,7 +6,7 @@ import /src/option { Option, Value }
 import /src/page { help_page }
 import /src/record { Record }
 import /src/table { Command, Conflict, Program, Table }
-import ./helpers { list, text }
+import ./helpers { list, read_values, text }
 import ./plans { Plan, changing }
 
 // A page, and the place in an argument list that it describes.
@@ -57,10 +57,6 @@ fn Place.entries(self) -> List<Entry> {
 // What follows `start` in the line that begins with it.
 fn Entry.detail(self, start: Str) -> Text? {
   copy (try @details.first_where(line => line.starts_with(start)))[start.size..]
-}
-
-fn unquoted(values: Str) -> List<Text> {
-  values.split_text(", ").map(value => copy value[1..value.size - 1])
 }
 
 // The options that a user could find to be accepted here, by setting each in a record.
@@ -135,8 +131,13 @@ fn Place.check_limits(self, entry: Entry, index: Size) {
     }
   }
 
-  expect entry.detail("One of ").map(words => unquoted(words.trim_suffix(".")))
-    == if option.kind is :choice(words) { some(words) } else { none }
+  choices = entry.detail("One of ").map(shown => read_values(shown))
+  if option.kind is :choice(words) {
+    expect choices == (words.map(word => copy word.bytes), ".")
+  } else {
+    expect choices is none
+  }
+
   expect entry.details.has("May be repeated.") == (option.kind is :list)
 }
 
@@ -146,7 +147,8 @@ fn Place.check_default(self, entry: Entry, index: Size) {
   words: List<Text> = match entry.detail("Default: ") {
     none => ["--no-{name}"]
     some("on") => ["--{name}"]
-    some(values) if values.starts_with("'") => unquoted(values).map(value => "--{name}={value}")
+    some(values) if values.starts_with("'") =>
+      read_values(values).0.map(value => "--{name}={value.utf8_lossy()}")
     some(number) => ["--{name}={number}"]
   }
 
