@@ -49,6 +49,14 @@ shard 0:  -> .out
 shard 1: work -> work.out
 END
 
+expect_batch run <<'END'
+exit 0
+END
+
+expect_batch -q run -j2 a b <<'END'
+exit 0
+END
+
 expect_batch run --jbos=2 a <<'END'
 exit 2
 batch: unknown option '--jbos' (did you mean '--jobs'?)

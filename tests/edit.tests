@@ -1,11 +1,11 @@
-import /argot { parse }
+import /argot { parse, write }
 import /src/edits { Edit, NewItem, NewValue, edited }
 import /src/option { Option }
 import /src/problem { Problem }
 import /src/record { Record }
 import /src/table { Table }
-import ./helpers { flag, owned }
-import ./tables { index_of, sample }
+import ./helpers { flag, owned, unset_text }
+import ./tables { index_of, run, sample, work }
 
 fn after(arguments: [[u8]], changes: [Edit]) -> Record {
   edited(sample, parse(sample, arguments), changes)
@@ -68,6 +68,26 @@ test "a new subcommand keeps the options that it shares with the old one" {
   record = parse(two, ["run", "--global", "--shared", "--own"])
   expect edited(two, record, [:set_command(1)]) == parse(two, ["work", "--global", "--shared"])
   expect edited(two, record, [:set_command(none)]) == parse(two, ["--global"])
+}
+
+test "a new subcommand's option doesn't get the value of another that has its name" {
+  out = unset_text("out")
+  apart =
+    Table([Option { ..out, commands: [run] }, Option { ..out, commands: [work] }], ["run", "work"])
+  record = parse(apart, ["run", "--out=x", "a"])
+  expect write(apart, edited(apart, record, [:set_command(work)])) == owned(["work", "a"])
+}
+
+test "changing back to a subcommand doesn't restore its own options" {
+  options = [
+    Option { ..unset_text("out"), commands: [run, work] },
+    Option { ..flag("force"), commands: [run] },
+  ]
+  two = Table(options, ["run", "work"])
+  record = parse(two, ["run", "--out=x", "--force", "a"])
+  expect write(two, edited(two, record, [:set_command(work)])) == owned(["work", "--out=x", "a"])
+  expect write(two, edited(two, record, [:set_command(work), :set_command(run)]))
+    == owned(["run", "--out=x", "a"])
 }
 
 test "an edit for what isn't in the table is refused" {

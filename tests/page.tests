@@ -1,9 +1,9 @@
-import /argot { parse }
+import /argot { parse, write }
 import /src/option { Bounds, Option }
 import /src/page { help_page }
 import /src/problem { Problem }
 import /src/table { Command, Conflict, Program, Table }
-import ./helpers { flag, list, required, text, with_help }
+import ./helpers { flag, list, owned, refusal, required, text, with_help }
 import ./tables { conv, host_and_heap, make, run, runner, work }
 
 test "the main page has the subcommands and the global options" {
@@ -109,6 +109,15 @@ test "a page without subcommands or descriptions, and with conflicts that aren't
       --no-color and --json
 
     """
+}
+
+test "Not together names one spelling of a list, though its negation conflicts too" {
+  options = [Option { name: "path", kind: :list, default_value: list(["a"]) }, flag("serial")]
+  table = Table.with_help(Program { name: "x" }, options, [], [Conflict { first: 0, second: 1 }])
+  expect help_page(table, none, 80).ends_with("\nNot together:\n  --path and --serial\n")
+  expect refusal(table, ["--no-path", "--serial"]).message
+    == "--serial can't be used with --no-path"
+  expect write(table, parse(table, ["--path=a", "--serial"])) == owned(["--serial"])
 }
 
 test "help is listed without a letter that an option has, and what's hidden isn't listed" {

@@ -189,6 +189,12 @@ test "a name and a negation compete for an abbreviation" {
   expect parse(rivals, ["--not"]).values == [:flag(true), :flag(false)]
 }
 
+test "an option that has no negation doesn't compete for the start of one" {
+  logs = Table([Option { name: "log", kind: :text, default_value: text("a") }, flag("log-all")])
+  expect parse(logs, ["--log-all", "--no-lo"]).values == [text("a"), :flag(false)]
+  expect refusal(logs, ["--lo"]).message == "'--lo' could be --log or --log-all"
+}
+
 test "a full name is never taken for an abbreviation" {
   expect value("log", ["--log=debug"]) == text("debug")
 

@@ -47,6 +47,15 @@ test "a message quotes choices, what was typed and a suggestion alike" {
   }
 }
 
+test "a bad table's names, and a bad operand, are quoted in the same way" {
+  expect Table([], ["it's", "it's"]) fails twice
+    and twice.message == `subcommand 'it\'s' is listed twice`
+  expect Table([flag(`a\b`), flag(`a\b`)]) fails clash
+    and clash.message == `option 'a\\b' has the name or the letter of an earlier option`
+    and clash.option == 1
+  expect refusal(Table([]), ["it's\0"]).message == `operand 'it\'s\x00' has a zero byte`
+}
+
 // ## Reading back
 
 // The values that a problem's message quotes just after the first `start`.

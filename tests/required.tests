@@ -5,7 +5,7 @@ import /src/option { Option }
 import /src/problem { Problem }
 import /src/table { Command, Conflict, Program, Table }
 import ./comparison { compare }
-import ./helpers { flag, list, owned, problem_of, required, text }
+import ./helpers { flag, list, owned, problem_of, refusal, required, text, with_help }
 import ./model { first_missing }
 import ./plans { Declared, Plan }
 import ./tables { conv, conv_options, conv_with, make }
@@ -67,6 +67,17 @@ test "a missing option doesn't stop help" {
   expect parse_with_help(conv, ["make", "--help"]) == request
   expect parse_with_help(conv, ["-h", "make"]) == request
   expect parse(conv, ["make", "--help"]) fails Problem { reason: :help_requested, .. }
+}
+
+test "no flag but help is exempt from a global required option" {
+  table = with_help([flag("version"), required("out", :text)])
+  expect refusal(table, ["--version"]) == missing("out", 1)
+  expect parse_with_help(table, ["--version", "--help"]) == :help(HelpRequest { command: none })
+}
+
+test "a required option's negation may be suggested" {
+  table = with_help([flag("version"), required("out", :text)])
+  expect refusal(table, ["--no-uot"]).suggestion == "--no-out"
 }
 
 fn input_problem(arguments: [[u8]]) -> Problem? {

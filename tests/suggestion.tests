@@ -4,9 +4,9 @@ import unicode
 import /argot { parse }
 import /src/option { Option }
 import /src/problem { Problem }
-import /src/table { Table }
+import /src/table { Command, Program, Table }
 import ./helpers { flag, refusal, unset_text }
-import ./tables { sample }
+import ./tables { run, sample }
 
 fn suggestion(argument: Str) -> Text? { refusal(sample, [argument]).suggestion }
 
@@ -41,6 +41,20 @@ test "a slip is refused, and the message has the suggestion" {
   }
 }
 
+test "a letter that's unknown may get a suggestion, but one that's misplaced gets none" {
+  options = [
+    Option { ..flag("verbose"), letter: 'v' },
+    Option { ..flag("hush"), letter: 'H', commands: [run] },
+  ]
+  commands = [Command { name: "run" }, Command { name: "work" }]
+  table = Table.with_help(Program { name: "x" }, options, commands)
+  misplaced = refusal(table, ["work", "-H"])
+  expect misplaced.message == "-H has to follow the subcommand 'run'"
+    and misplaced.suggestion is none
+  expect refusal(table, ["-vV"]).message == "unknown option '-V' (did you mean '-v'?)"
+  expect refusal(table, ["-verbose"]).message == "unknown option '-e' (did you mean '--verbose'?)"
+}
+
 // ## Words that aren't ASCII
 
 fn non_ascii_suggestion(argument: [u8]) -> Text? {
@@ -61,6 +75,13 @@ test non_ascii_suggestion {
   "--ok=до"    => none
   "--LIMIT"    => "--limit"
   "--lmit"     => "--limit"
+}
+
+test "SS for ß is two slips, and its own capital is none" {
+  table = Table([unset_text("straße"), unset_text("maß")])
+  expect refusal(table, ["--STRASSE"]).suggestion == "--straße"
+  expect refusal(table, ["--MASS"]).suggestion is none
+  expect refusal(table, ["--MAẞ"]).suggestion == "--maß"
 }
 
 // ## Generated slips
