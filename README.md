@@ -130,7 +130,7 @@ No required option rules out another option. Whatever values the required ones h
 
 **Parsing.** `argot_parse` and `argot_parse_with_help` return the same records for the same arguments. Only the second returns requests for help.
 - An abbreviation is accepted only if it fits exactly one spelling, and then means the same as that spelling in full. A negation counts as a spelling, and after a subcommand, the other subcommands' options don't count. A full name is never taken for an abbreviation.
-- The parser accepts exactly the argument lists that src/grammar.stet and src/meaning.stet describe, and returns the record or the request that they describe. That covers bundles, values in the next argument, `--`, negations, repeats, conflicts, required options and which page is asked for. Letters, subcommands and choices have to be exact.
+- The parser accepts exactly the argument lists that spec/grammar.stet and spec/meaning.stet describe, and returns the record or the request that they describe. That covers bundles, values in the next argument, `--`, negations, repeats, conflicts, required options and which page is asked for. Letters, subcommands and choices have to be exact.
 - A parsed record has a value of the declared type and range for every option, has no conflict, and can be written.
 - In a parsed record, each required option has a value that was given in the arguments, unless that option is only for other subcommands. A missing option never stops a request for help.
 - A suggested spelling is never applied. A parse that looks for one always ends in a refusal.
@@ -143,7 +143,7 @@ No required option rules out another option. Whatever values the required ones h
 - A page has no control character but its line feeds, and no change of text direction.
 
 **Editing.**
-- An edited record has every edit, made in order, as src/outcome.stet describes, and can be written.
+- An edited record has every edit, made in order, as spec/outcome.stet describes, and can be written.
 - An option keeps its value unless an edit names it or changes to a subcommand that doesn't have it. The operands stay unless an edit replaces them.
 - Edits are refused only if one names an option that isn't in the table or appends to what isn't a list, or if the record couldn't be written before them or after them.
 

@@ -3,9 +3,9 @@
 // A panic would abort the C program.
 must not panic
 
+import ./spec/meaning { is_record_for, is_request_for }
 import ./src/edits
 import ./src/line { HelpRequest }
-import ./src/meaning { is_record_for, is_request_for }
 import ./src/page
 import ./src/problem { Problem }
 import ./src/reader

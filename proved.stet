@@ -3,12 +3,12 @@
 // calls themselves.
 
 import ./argot { parse, parse_with_help, write }
+import ./spec/grammar
+import ./spec/plain
 import ./src/abbreviations
 import ./src/edits { Edit, edited }
-import ./src/grammar
 import ./src/option { Option, Value, can_be_passed }
 import ./src/page { help_page }
-import ./src/plain
 import ./src/problem { quoted }
 import ./src/record { Record, line_of }
 import ./src/table { Table }

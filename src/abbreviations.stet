@@ -2,8 +2,9 @@
 // for an argument anywhere in a list, up to and including one that asks for help.
 
 import /argot { parse, parse_with_help }
-import ./grammar { Reading, after_long, reading_of, spelling_of, stays_refused }
-import ./lookup { Spelling, fits, fits_only, full_word, is_in_full, is_rival, is_whole_name, means }
+import /spec/grammar { Reading, after_long, reading_of, spelling_of, stays_refused }
+import /spec/naming { fits, fits_only, full_word, is_in_full, is_rival, is_whole_name, means }
+import ./lookup { Spelling }
 import ./reader { read_arguments }
 import ./table { Table }
 

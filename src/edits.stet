@@ -1,8 +1,8 @@
 // Changes to a record. C could make these by hand, but it would then have to keep track of which
 // parts of the record were its own memory and which were the library's.
 
+import /spec/outcome { can_be_made, is_outcome }
 import ./option { Value }
-import ./outcome { can_be_made, is_outcome }
 import ./problem { Problem }
 import ./record { Record, check_record, is_valid }
 import ./table { Table }

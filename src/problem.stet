@@ -1,6 +1,6 @@
 // The one failure that the library's calls have, and the quoting for its messages.
 
-import ./unquoting { unescaped }
+import /spec/unquoting { unescaped }
 
 pub type Reason =
   // The table can't be used.

@@ -1,11 +1,11 @@
 // Reads an argument list into a Line, unless it asks for help.
 
-import ./grammar { Reading }
+import /spec/grammar { Reading }
+import /spec/meaning { is_request_for }
+import /spec/plain
 import ./line { Change, HelpRequest, Line, Setting, is_option_of, is_sound, suits }
 import ./lookup
-import ./meaning { is_request_for }
 import ./option { Option, Value, can_be_passed, check_operand }
-import ./plain
 import ./problem { Problem, Reason, quoted }
 import ./suggest
 import ./table { Table, are_words, help_name }

@@ -1,10 +1,10 @@
 // The typed result of parsing, and how it follows from a Line and gives one back.
 
+import /spec/meaning { are_values_of, come_to, count_after, stays_over_limit }
+import /spec/plain
 import ./line { Line, Setting, is_sound, suits }
 import ./lookup
-import ./meaning { are_values_of, come_to, count_after, stays_over_limit }
 import ./option { Option, Value, can_be_passed, check_operand }
-import ./plain
 import ./problem { Problem }
 import ./table { Table }
 

@@ -1,8 +1,9 @@
 // The rule that a page tells the truth, as laws about the spellings that it has for each option.
 // `add_options` in page.stet claims which options those are.
 
-import ./grammar { spelling_of }
-import ./lookup { find_letter, word_of }
+import /spec/grammar { spelling_of }
+import /spec/naming { word_of }
+import ./lookup { find_letter }
 import ./page { is_listed }
 import ./table { Table }
 

@@ -3,9 +3,9 @@
 // Options are written with their full names, and each value is joined on with `=`. So no value can
 // be mistaken for an option, and the list means the same to a program that has more options.
 
+import /spec/plain
 import ./line { Line, Setting }
 import ./option { Option }
-import ./plain
 import ./reader { looks_like_option }
 import ./table { Table }
 

@@ -1,10 +1,10 @@
-// For proofs, what a list of edits makes of a record. It describes each part of the record by
+// What a list of edits makes of a record. It describes each part of the record by
 // itself, looking back from the last edit.
 
-import ./edits { Edit }
-import ./option { Option, Value }
-import ./record { Record }
-import ./table { Table }
+import /src/edits { Edit }
+import /src/option { Option, Value }
+import /src/record { Record }
+import /src/table { Table }
 
 // Whether `after` is what these edits make of `before`.
 pub spec fn is_outcome(table: Table, before: Record, edits: [Edit], after: Record) -> Bool {

@@ -1,4 +1,4 @@
-// For proofs, the bytes that a reader takes a quoted text to stand for.
+// The bytes that a reader takes a quoted text to stand for.
 
 pub spec fn unquoted(text: [u8]) -> [u8]? {
   if text.size < 2 or text[0] != '\'' or text[text.size - 1] != '\'' { return none }

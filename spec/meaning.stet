@@ -1,10 +1,10 @@
-// For proofs, the record that an argument list stands for: what repeats and negations come to.
+// The record that an argument list stands for: what repeats and negations come to.
 
+import /src/line { HelpRequest, Setting }
+import /src/option { Option, Value }
+import /src/record { Record, has_no_conflict, has_what_is_required, settings_of }
+import /src/table { Table }
 import ./grammar { reading_of }
-import ./line { HelpRequest, Setting }
-import ./option { Option, Value }
-import ./record { Record, has_no_conflict, has_what_is_required, settings_of }
-import ./table { Table }
 
 pub spec fn is_record_for(table: Table, arguments: [[u8]], record: Record) -> Bool {
   reading_of(table, arguments) is some(reading)

@@ -1,10 +1,11 @@
-// For proofs, what any argument list says, however a person typed it. The reader is proved to
+// What any argument list says, however a person typed it. The reader is proved to
 // accept just these lists, and to read them so. Each function returns none for what's refused.
 
-import ./line { Change, Setting }
-import ./lookup { Spelling, means }
-import ./option { Option }
-import ./table { Table }
+import /src/line { Change, Setting }
+import /src/lookup { Spelling }
+import /src/option { Option }
+import /src/table { Table }
+import ./naming { means }
 
 // What the arguments so far have said.
 pub spec data Reading {

@@ -1,9 +1,9 @@
-// For proofs, the plain way to spell a Line. The writer is proved to spell it so, and the reader to
+// The plain way to spell a Line. The writer is proved to spell it so, and the reader to
 // get the same Line back. The reader accepts much else, which grammar.stet describes.
 
-import ./line { Change, Line, Setting }
-import ./option { Option, can_be_passed }
-import ./table { Table }
+import /src/line { Change, Line, Setting }
+import /src/option { Option, can_be_passed }
+import /src/table { Table }
 
 // Whether a Line has a plain spelling.
 pub spec fn is_writable(table: Table, line: Line) -> Bool {
