@@ -1,5 +1,5 @@
-// What any argument list says, however a person typed it. The reader is proved to
-// accept just these lists, and to read them so. Each function returns none for what's refused.
+// What any argument list says, however a person typed it. The reader is proved to accept just these
+// lists, and to read them so. Each function returns none for what's refused.
 
 import /src/line { Change, Setting }
 import /src/lookup { Spelling }

@@ -1,5 +1,5 @@
-// What a list of edits makes of a record. It describes each part of the record by
-// itself, looking back from the last edit.
+// What a list of edits makes of a record. It describes each part of the record by itself, looking
+// back from the last edit.
 
 import /src/edits { Edit }
 import /src/option { Option, Value }

@@ -1,5 +1,5 @@
-// The plain way to spell a Line. The writer is proved to spell it so, and the reader to
-// get the same Line back. The reader accepts much else, which grammar.stet describes.
+// The plain way to spell a Line. The writer is proved to spell it so, and the reader to get the
+// same Line back. The reader accepts much else, which grammar.stet describes.
 
 import /src/line { Change, Line, Setting }
 import /src/option { Option, can_be_passed }

@@ -1,11 +1,34 @@
-// The rule that a page tells the truth, as laws about the spellings that it has for each option.
-// `add_options` in page.stet claims which options those are.
+// Laws about asking for help, and about what a page lists.
 
+import /argot { parse_with_help }
 import /spec/grammar { spelling_of }
 import /spec/naming { word_of }
-import ./lookup { find_letter }
-import ./page { is_listed }
-import ./table { Table }
+import /src/lookup { find_letter }
+import /src/page { help_page, is_listed }
+import /src/table { Table }
+
+// ## Requests
+
+// A table that doesn't turn help on is never asked for it.
+pub proof fn needs_help_turned_on(table: Table, arguments: [[u8]]) {
+  require table.help is none
+  claim if parse_with_help(table, arguments) returns parsed { parsed is :record(_) }
+
+  grammar.asks_only_with_help(table, arguments)
+}
+
+// A request is for a page that the table has.
+pub proof fn has_the_page_asked_for(table: Table, arguments: [[u8]], width: Int) {
+  claim if parse_with_help(table, arguments) returns :help(request) {
+    help_page(table, request.command, width) succeeds
+  }
+
+  if table.help is none { grammar.asks_only_with_help(table, arguments) }
+}
+
+// ## A page tells the truth
+// These are about the spellings that it has for each option. `add_options` in src/page.stet claims
+// which options those are.
 
 // A listed option's name, negation and letter each mean that option there, and never ask for help.
 pub proof fn lists_what_is_accepted(table: Table, command: Size?, index: Size) {
