@@ -4,8 +4,8 @@
 import /argot { parse, parse_with_help }
 import /spec/grammar { Reading, after_long, reading_of, spelling_of, stays_refused }
 import /spec/naming { fits, fits_only, full_word, is_in_full, is_rival, is_whole_name, means }
-import /src/lookup { Spelling }
 import /src/reader { read_arguments }
+import /src/spelling { Spelling }
 import /src/table { Table }
 
 // Whether the argument at `at` is a long option, and not a value or an operand that looks like one.

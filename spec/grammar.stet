@@ -2,8 +2,8 @@
 // lists, and to read them so. Each function returns none for what's refused.
 
 import /src/line { Change, Setting }
-import /src/lookup { Spelling }
 import /src/option { Option }
+import /src/spelling { Spelling }
 import /src/table { Table }
 import ./naming { means }
 

@@ -1,7 +1,7 @@
 // Which spelling a typed word stands for, in full or as an abbreviation.
 
-import /src/lookup { Spelling }
 import /src/option { Option }
+import /src/spelling { Spelling }
 import /src/table { Table }
 
 pub spec fn word_of(option: Option, is_negated: Bool) -> [u8] {

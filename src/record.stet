@@ -3,9 +3,9 @@
 import /spec/meaning { are_values_of, come_to, count_after, stays_over_limit }
 import /spec/plain
 import ./line { Line, Setting, is_sound, suits }
-import ./lookup
 import ./option { Option, Value, can_be_passed, check_operand }
 import ./problem { Problem }
+import ./refusals
 import ./table { Table }
 
 pub data Record {
@@ -258,7 +258,7 @@ fn check_value(table: Table, command: Size?, index: Size, value: Value) fails Pr
   }
 
   if value != option.default_value and not option.belongs_to(command) {
-    fail lookup.misplaced_option(table, "--{option.name}", [index])
+    fail refusals.misplaced_option(table, "--{option.name}", [index])
   }
 }
 
