@@ -5,6 +5,7 @@ import /spec/outcome { can_be_made, is_outcome }
 import ./option { Value }
 import ./problem { Problem }
 import ./record { Record, check_record, is_valid }
+import ./refusals
 import ./table { Table }
 
 pub data NewValue { option: Size, value: Value }
@@ -71,10 +72,8 @@ fn apply(table: Table, edit record: Record, change: Edit) fails Problem {
     }
     :append(new) => {
       check_index(table, new.option)
-      :list(items) = edit record.values[new.option] else {
-        message = "--{table.options[new.option].name} doesn't hold a list"
-        fail Problem(:bad_value, message, option: new.option)
-      }
+      :list(items) = edit record.values[new.option]
+        else fail refusals.about_option(table, new.option, :bad_value, "doesn't hold a list")
 
       items.push(new.item)
     }

@@ -40,7 +40,7 @@ pub fn find_spelling(table: Table, command: Size?, typed: [u8]) -> Spelling fail
   // A full name is never an abbreviation. Otherwise `--no-log` could switch off `--log-level`.
   if table.help is not none and name == help_name {
     if is_negated {
-      fail Problem(:unknown_option, "--{help_name} can't be negated")
+      fail refusals.about_help(:unknown_option, "can't be negated")
     }
 
     return :help
@@ -56,10 +56,8 @@ pub fn find_spelling(table: Table, command: Size?, typed: [u8]) -> Spelling fail
     return expand(table, command, typed)
   }
 
-  option = table.options[index]
-  if is_negated and option.negation() is none {
-    message = "--{option.name} can't be negated"
-    fail Problem(:unknown_option, message, option: index)
+  if is_negated and table.options[index].negation() is none {
+    fail refusals.about_option(table, index, :unknown_option, "can't be negated")
   }
 
   if is_negated { :negation(index) } else { :name(index) }

@@ -6,9 +6,10 @@ import /spec/plain
 import ./line { Change, HelpRequest, Line, Setting, is_option_of, is_sound, suits }
 import ./lookup
 import ./option { Option, Value, can_be_passed, check_operand }
-import ./problem { Problem, Reason, quoted }
+import ./problem { Problem, quoted }
+import ./refusals
 import ./suggest
-import ./table { Table, are_words, help_name }
+import ./table { Table, are_words }
 
 pub type Said = line(Line) | help(HelpRequest)
 
@@ -84,7 +85,7 @@ pub fn read_arguments(table: Table, arguments: [[u8]]) -> Said fails Problem {
   }
 
   if reader.waiting is some(index) {
-    problem = refusal(table, index, :missing_value, "needs a value")
+    problem = refusals.about_option(table, index, :missing_value, "needs a value")
     fail Problem { ..problem, argument: arguments.size - 1 }
   }
 
@@ -207,7 +208,7 @@ fn Reader.read_long(edit self, table: Table, body: [u8]) fails Problem {
   spelling = lookup.find_spelling(table, @line.command, name)
   index = spelling.option() else {
     if value is not none {
-      fail Problem(:unexpected_value, "--{help_name} takes no value")
+      fail refusals.about_help(:unexpected_value, "takes no value")
     }
 
     @asks_for_help = true
@@ -216,7 +217,7 @@ fn Reader.read_long(edit self, table: Table, body: [u8]) fails Problem {
 
   if spelling is :negation(_) {
     if value is not none {
-      fail refusal(table, index, :unexpected_value, "takes no value when negated")
+      fail refusals.about_option(table, index, :unexpected_value, "takes no value when negated")
     }
 
     negation =
@@ -290,7 +291,7 @@ fn with_value(table: Table, index: Size, text: [u8]) -> Setting fails Problem {
 
   option = table.options[index]
   if option.kind is :flag {
-    fail refusal(table, index, :unexpected_value, "takes no value")
+    fail refusals.about_option(table, index, :unexpected_value, "takes no value")
   }
 
   change = change_for(option, text) else fail bad_value(table, index, text)
@@ -325,13 +326,8 @@ fn bad_value(table: Table, index: Size, text: [u8]) -> Problem {
   proved require index < table.options.size
 
   option = table.options[index]
-  problem = refusal(table, index, :bad_value, "needs {option.wanted()}, not {quoted(text)}")
+  problem =
+    refusals.about_option(table, index, :bad_value, "needs {option.wanted()}, not {quoted(text)}")
   :choice(words) = option.kind else return problem
   suggest.with_likely_word(problem, text, words)
-}
-
-fn refusal(table: Table, index: Size, reason: Reason, complaint: Str) -> Problem {
-  proved require index < table.options.size
-
-  Problem(reason, "--{table.options[index].name} {complaint}", option: index)
 }

@@ -101,8 +101,8 @@ pub fn record_of(table: Table, take line: Line) -> Record fails Problem {
     invariant values.size == index
 
     value = value_after(option, groups[index]) else {
-      message = "--{option.name} is given too many times, since it needs {option.wanted()}"
-      fail Problem(:bad_value, message, option: index)
+      complaint = "is given too many times, since it needs {option.wanted()}"
+      fail refusals.about_option(table, index, :bad_value, complaint)
     }
 
     values.push(value)
@@ -253,8 +253,7 @@ fn check_value(table: Table, command: Size?, index: Size, value: Value) fails Pr
 
   option = table.options[index]
   if not option.allows(value) {
-    message = "--{option.name} needs {option.wanted()}"
-    fail Problem(:bad_value, message, option: index)
+    fail refusals.about_option(table, index, :bad_value, "needs {option.wanted()}")
   }
 
   if value != option.default_value and not option.belongs_to(command) {
@@ -286,7 +285,7 @@ fn check_required(table: Table, command: Size?, values: [Value]) fails Problem {
 
   for index, option in table.options {
     if option.is_required and option.belongs_to(command) and values[index].is_absent() {
-      fail Problem(:missing_option, "--{option.name} is required", option: index)
+      fail refusals.about_option(table, index, :missing_option, "is required")
     }
   }
 }

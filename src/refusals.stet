@@ -1,10 +1,24 @@
 // Words the problems with an option or a subcommand, whether it was typed or is in a record.
 
 import /spec/naming { full_word }
-import ./problem { Problem, quoted }
+import ./problem { Problem, Reason, quoted }
 import ./spelling { Spelling, spellings }
 import ./suggest
-import ./table { Table }
+import ./table { Table, help_name }
+
+// A complaint about one option, such as "needs a value", which follows its name in the message.
+pub fn about_option(table: Table, index: Size, reason: Reason, complaint: Str) -> Problem {
+  proved require index < table.options.size
+
+  Problem(reason, "--{table.options[index].name} {complaint}", option: index)
+}
+
+// The same for `--help`, which isn't one of the table's options.
+pub fn about_help(reason: Reason, complaint: Str) -> Problem {
+  Problem(reason, "--{help_name} {complaint}")
+}
+
+// ## Words that name nothing, or several things
 
 pub fn unknown_option(table: Table, command: Size?, typed: [u8]) -> Problem {
   message = "unknown option {quoted(concat(["--", typed]))}"
@@ -58,6 +72,8 @@ pub fn ambiguous_option(table: Table, typed: [u8], fitting: [Spelling]) -> Probl
   message = "{quoted(concat(["--", typed]))} could be {words.join(" or ")}"
   Problem(:ambiguous_option, message)
 }
+
+// ## Options that belong to another subcommand
 
 // Refuses a whole name, or that after `no-`, when no option here has that name.
 pub fn misplaced_spelling(table: Table, command: Size?, typed: [u8]) -> Problem {
