@@ -50,7 +50,8 @@ pub fn find_spelling(table: Table, command: Size?, typed: [u8]) -> Spelling fail
     table.options.find_where(option => option.name.bytes == name and option.belongs_to(command))
   index = found else {
     if table.options.any(option => option.name.bytes == name) {
-      fail refusals.misplaced_spelling(table, command, typed)
+      fail refusals.misplaced_spelling(table, typed)
+        else refusals.unknown_option(table, command, typed)
     }
 
     return expand(table, command, typed)

@@ -35,19 +35,24 @@ pub fn unknown_letter(table: Table, command: Size?, bundle: [u8], at: Size) -> P
     with_likely_option(Problem(:unknown_option, message), table, command, bundle[1..].cut('=').0)
   if problem.suggestion is not none { return problem }
 
-  for option in table.options {
-    if option.letter is some(letter)
-        and letter.lower_ascii() == bundle[at].lower_ascii()
-        and option.belongs_to(command) {
+  for letter in letters(table, command) {
+    if letter.lower_ascii() == bundle[at].lower_ascii() {
       return suggest.with_suggestion(problem, "-{Char(letter)}")
     }
   }
 
-  if table.help_letter() is some(letter) and letter == bundle[at].lower_ascii() {
-    return suggest.with_suggestion(problem, "-{Char(letter)}")
+  problem
+}
+
+// The letters that are accepted after `command`, in the table's order, and then help's.
+fn letters(table: Table, command: Size?) -> List<u8> {
+  var found = List<u8>()
+  for option in table.options {
+    if option.letter is some(letter) and option.belongs_to(command) { found.push(letter) }
   }
 
-  problem
+  if table.help_letter() is some(letter) { found.push(letter) }
+  found
 }
 
 fn with_likely_option(take problem: Problem, table: Table, command: Size?, typed: [u8]) -> Problem {
@@ -75,9 +80,9 @@ pub fn ambiguous_option(table: Table, typed: [u8], fitting: [Spelling]) -> Probl
 
 // ## Options that belong to another subcommand
 
-// Refuses a whole name, or that after `no-`, when no option here has that name.
-pub fn misplaced_spelling(table: Table, command: Size?, typed: [u8]) -> Problem {
-  claim result.is_within(table.options.size, 0)
+// Returns none if no subcommand has this spelling in full either.
+pub fn misplaced_spelling(table: Table, typed: [u8]) -> Problem? {
+  claim if result is some(problem) { problem.is_within(table.options.size, 0) }
 
   var owners = List<Size>()
   for spelling in spellings(table, none, typed) {
@@ -86,8 +91,7 @@ pub fn misplaced_spelling(table: Table, command: Size?, typed: [u8]) -> Problem 
     }
   }
 
-  if owners.is_empty() { return unknown_option(table, command, typed) }
-  misplaced_option(table, "--{typed.utf8_lossy()}", owners)
+  if owners.is_empty() { none } else { misplaced_option(table, "--{typed.utf8_lossy()}", owners) }
 }
 
 // Returns none if no subcommand has this letter either.
