@@ -156,7 +156,7 @@ No required option rules out another option. Whatever values the required ones h
 The proofs are about the Stet source. They stop at the generated C interface, and assume that the caller passes true sizes and frees each value once.
 
 ## What's checked on every call
-The values that C passes in are tested for bad tags, negative indexes, and names or descriptions that aren't UTF-8, and a bad one aborts. A message, and each line of a page, is also tested again for unsafe characters, though that's proved never to fail.
+The values that C passes in are tested for bad tags, negative indexes, and names or descriptions that aren't UTF-8, and a bad one aborts. A message is also tested again for unsafe characters, though that's proved never to fail.
 
 ## What's only tested
 - That the grammar, and the descriptions of tables and edits, say what this page and NOTES.md say. There are examples of each. The parser is also compared with a separate plain model, on generated lists and tables.

@@ -1,6 +1,6 @@
 // Lays out a page's lines. Every line goes through `add_line`, which makes it safe to print.
 
-import ./problem { escaped }
+import ./escaping { escaped }
 
 pub type Page { width: Int, pub readonly text: Text = "" }
   claim is_safe_page(@text)

@@ -1,6 +1,7 @@
 // One row of a caller's table, and the values that it may hold.
 
-import ./problem { Problem, quoted }
+import ./escaping { quoted }
+import ./problem { Problem }
 
 // The numbers from `min` to `max`, including both.
 pub data Bounds { min: Int, max: Int }

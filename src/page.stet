@@ -1,8 +1,9 @@
 // Help pages, which are made from the same table that arguments are parsed with.
 
+import ./escaping { quoted }
 import ./layout { Page, has_only_spaces, is_safe_page, words_of }
 import ./option { Option }
-import ./problem { Problem, quoted }
+import ./problem { Problem }
 import ./table { Command, Conflict, Help, Table, help_name }
 
 const entry_indent = "  "

@@ -3,10 +3,11 @@
 import /spec/grammar { Reading }
 import /spec/meaning { is_request_for }
 import /spec/plain
+import ./escaping { quoted }
 import ./line { Change, HelpRequest, Line, Setting, is_option_of, is_sound, suits }
 import ./lookup
 import ./option { Option, Value, can_be_passed, check_operand }
-import ./problem { Problem, quoted }
+import ./problem { Problem }
 import ./refusals
 import ./suggest
 import ./table { Table, are_words }

@@ -1,7 +1,8 @@
 // Words the problems with an option or a subcommand, whether it was typed or is in a record.
 
 import /spec/naming { full_word }
-import ./problem { Problem, Reason, quoted }
+import ./escaping { quoted }
+import ./problem { Problem, Reason }
 import ./spelling { Spelling, spellings }
 import ./suggest
 import ./table { Table, help_name }

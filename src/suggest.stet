@@ -2,7 +2,8 @@
 // parser could act on.
 
 import unicode
-import ./problem { Problem, escaped, quoted }
+import ./escaping { quoted }
+import ./problem { Problem, message_of }
 
 // Suggests the word that was likely meant, if there is one. `dashes` goes before it.
 pub fn with_likely_word(
@@ -16,7 +17,7 @@ pub fn with_likely_word(
 }
 
 pub fn with_suggestion(take problem: Problem, suggestion: Str) -> Problem {
-  message = escaped("{problem.message} (did you mean {quoted(suggestion)}?)")
+  message = message_of("{problem.message} (did you mean {quoted(suggestion)}?)")
   Problem { ..problem, message, suggestion }
 }
 

@@ -1,7 +1,8 @@
 // A caller's table of options, checked once so that every spelling has one meaning.
 
+import ./escaping { quoted }
 import ./option { Option, can_be_passed }
-import ./problem { Problem, quoted }
+import ./problem { Problem }
 
 // Two options, by their indexes, that can't both differ from their defaults. Neither may be
 // required.
