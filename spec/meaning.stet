@@ -25,12 +25,12 @@ pub spec fn is_request_for(table: Table, arguments: [[u8]], request: HelpRequest
 
 pub spec fn are_values_of(table: Table, settings: [Setting], values: [Value]) -> Bool {
   has_no_conflict(table, values) and every index, option in table.options {
-    come_to(option, settings_of(settings, index), values[index])
+    is_final_value(option, settings_of(settings, index), values[index])
   }
 }
 
 // Whether one option's settings leave it with this value.
-pub spec fn come_to(option: Option, settings: [Setting], value: Value) -> Bool {
+pub spec fn is_final_value(option: Option, settings: [Setting], value: Value) -> Bool {
   last = settings.last() else return value == option.default_value
   match option.kind {
     :count(_) => value is :number(count) and count_after(option, settings) == count

@@ -18,7 +18,7 @@ pub spec fn full_word(table: Table, spelling: Spelling) -> [u8]? {
 }
 
 // Whether the table has this spelling, and it may be used after `command`.
-pub spec fn is_usable(table: Table, command: Size?, spelling: Spelling) -> Bool {
+pub spec fn is_accepted(table: Table, command: Size?, spelling: Spelling) -> Bool {
   is_rival(table, command, spelling)
     and (if spelling.option() is some(index) { table.options[index].belongs_to(command) })
 }
@@ -55,7 +55,7 @@ pub spec fn is_whole_name(table: Table, typed: [u8]) -> Bool {
 
 // Whether what was typed stands for this spelling, in full or as an abbreviation.
 pub spec fn means(table: Table, command: Size?, typed: [u8], spelling: Spelling) -> Bool {
-  is_usable(table, command, spelling)
+  is_accepted(table, command, spelling)
     and if is_whole_name(table, typed) {
       is_in_full(table, spelling, typed)
     } else {

@@ -13,7 +13,7 @@ pub spec fn is_outcome(table: Table, before: Record, edits: [Edit], after: Recor
     and before.values.size == table.options.size
     and after.values.size == table.options.size
     and every index, option in table.options {
-      holds(after.values[index], history(option, index, before.values[index], edits))
+      agrees_with_history(after.values[index], history(option, index, before.values[index], edits))
     }
 }
 
@@ -48,7 +48,8 @@ pub spec fn history(option: Option, index: Int, start: Value, edits: [Edit]) -> 
   }
 }
 
-pub spec fn holds(value: Value, past: History) -> Bool {
+// Whether a value is the last whole one that was given, with the items that were appended since.
+pub spec fn agrees_with_history(value: Value, past: History) -> Bool {
   if past.value is :list(first) {
     return value is :list(items) and items == first + past.appended
   }

@@ -1,6 +1,6 @@
 // Finds what a typed word names.
 
-import /spec/naming { fits_only, is_in_full, is_usable, means }
+import /spec/naming { fits_only, is_accepted, is_in_full, means }
 import ./problem { Problem }
 import ./refusals
 import ./spelling { Spelling, spellings }
@@ -10,7 +10,7 @@ import ./table { Table, help_name }
 // Finds the spelling for what was typed between `--` and any `=`. `command` is the subcommand that
 // came before it, if any.
 pub fn find_spelling(table: Table, command: Size?, typed: [u8]) -> Spelling fails Problem {
-  claim if succeeds { is_usable(table, command, result) }
+  claim if succeeds { is_accepted(table, command, result) }
   claim if succeeds { suggest.is_unused() }
   claim if fails problem { problem.is_within(table.options.size, 0) }
 
@@ -22,7 +22,7 @@ pub fn find_spelling(table: Table, command: Size?, typed: [u8]) -> Spelling fail
 
   // A full spelling is always accepted.
   claim every spelling: Spelling {
-    if is_usable(table, command, spelling) and is_in_full(table, spelling, typed) {
+    if is_accepted(table, command, spelling) and is_in_full(table, spelling, typed) {
       succeeds and result == spelling
     }
   }
@@ -105,13 +105,13 @@ fn expand(table: Table, command: Size?, typed: [u8]) -> Spelling fails Problem {
   claim if fails problem { problem.is_within(table.options.size, 0) }
   claim if succeeds {
     not typed.is_empty()
-      and is_usable(table, command, result)
+      and is_accepted(table, command, result)
       and fits_only(table, command, result, typed)
   }
 
   claim every spelling: Spelling {
     if not typed.is_empty()
-        and is_usable(table, command, spelling)
+        and is_accepted(table, command, spelling)
         and fits_only(table, command, spelling, typed) {
       succeeds
     }

@@ -89,7 +89,7 @@ fn add_conflicts(edit page: Page, table: Table, command: Size?) {
 
     if seen.is_empty() { add_title(edit page, "Not together:") }
     if seen.add((min(first, second), max(first, second))) {
-      page.add_line("{entry_indent}{conflicting_spelling(one)} and {conflicting_spelling(other)}")
+      page.add_line("{entry_indent}{name_in_conflict(one)} and {name_in_conflict(other)}")
     }
   }
 }
@@ -101,7 +101,7 @@ pub fn is_listed(option: Option, command: Size?) -> Bool {
 }
 
 // A flag that's on by default only conflicts once it's turned off.
-fn conflicting_spelling(option: Option) -> Text {
+fn name_in_conflict(option: Option) -> Text {
   name = shown_name(option.name)
   if option.default_value is :flag(true) { "--no-{name}" } else { "--{name}" }
 }

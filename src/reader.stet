@@ -12,7 +12,7 @@ import ./refusals
 import ./suggest
 import ./table { Table, are_words }
 
-pub type Said = line(Line) | help(HelpRequest)
+pub type LineOrHelp = line(Line) | help(HelpRequest)
 
 type Reader {
   line: Line = Line {},
@@ -39,7 +39,7 @@ spec fn Reader.reading(self) -> Reading {
   }
 }
 
-pub fn read_arguments(table: Table, arguments: [[u8]]) -> Said fails Problem {
+pub fn read_arguments(table: Table, arguments: [[u8]]) -> LineOrHelp fails Problem {
   claim if fails problem { problem.is_within(table.options.size, arguments.size) }
   claim succeeds
     == (grammar.reading_of(table, arguments) is some(reading) and reading.waiting is none)
@@ -165,7 +165,7 @@ fn Reader.read(edit self, table: Table, argument: [u8]) fails Problem {
   }
 
   if @waiting is some(index) {
-    @line.settings.push(with_value(table, index, argument))
+    @line.settings.push(read_value(table, index, argument))
     @waiting = none
   } else if @options_ended {
     @read_operand(argument)
@@ -225,7 +225,7 @@ fn Reader.read_long(edit self, table: Table, body: [u8]) fails Problem {
       table.options[index].negation() else panic("only what has a negation is found as one")
     @line.settings.push(Setting { option: index, change: :set(negation) })
   } else if value is some(text) {
-    @line.settings.push(with_value(table, index, text))
+    @line.settings.push(read_value(table, index, text))
   } else {
     @read_bare(table, index)
   }
@@ -251,7 +251,7 @@ fn Reader.read_letters(edit self, table: Table, bundle: [u8]) fails Problem {
 
     index = lookup.find_letter(table, @line.command, bundle, at)
     if bare_change(table.options[index]) is none and at + 1 < bundle.size {
-      @line.settings.push(with_value(table, index, bundle[at + 1..]))
+      @line.settings.push(read_value(table, index, bundle[at + 1..]))
       return
     }
 
@@ -286,7 +286,7 @@ fn bare_change(option: Option) -> Change? {
   }
 }
 
-fn with_value(table: Table, index: Size, text: [u8]) -> Setting fails Problem {
+fn read_value(table: Table, index: Size, text: [u8]) -> Setting fails Problem {
   proved require index < table.options.size
   claim if succeeds { suggest.is_unused() }
 

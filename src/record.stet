@@ -1,6 +1,6 @@
 // The typed result of parsing, and how it follows from a Line and gives one back.
 
-import /spec/meaning { are_values_of, come_to, count_after, stays_over_limit }
+import /spec/meaning { are_values_of, count_after, is_final_value, stays_over_limit }
 import /spec/plain
 import ./line { Line, Setting, is_sound, suits }
 import ./option { Option, Value, can_be_passed, check_operand }
@@ -108,7 +108,7 @@ pub fn record_of(table: Table, take line: Line) -> Record fails Problem {
     values.push(value)
   }
 
-  check_conflicts(table, values)
+  check_no_conflict(table, values)
   check_required(table, line.command, values)
   Record { command: line.command, values, operands: line.operands }
 }
@@ -132,9 +132,12 @@ fn group_by_option(settings: [Setting], option_count: Size) -> List<List<Setting
 fn value_after(option: Option, settings: [Setting]) -> Value? {
   proved require option.allows(option.default_value)
   proved require every setting in settings { suits(option, setting.change) }
-  claim if result is some(value) { option.allows(value) and come_to(option, settings, value) }
+  claim if result is some(value) {
+    option.allows(value) and is_final_value(option, settings, value)
+  }
+
   claim every wanted: Value {
-    if come_to(option, settings, wanted) { result == wanted }
+    if is_final_value(option, settings, wanted) { result == wanted }
   }
 
   claim if settings.is_empty() { result == option.default_value }
@@ -146,7 +149,7 @@ fn value_after(option: Option, settings: [Setting]) -> Value? {
   for at, setting in settings {
     // So a count always holds a number and a list its items, and neither panic below is reached.
     invariant option.allows(value)
-    invariant come_to(option, settings[..at], value)
+    invariant is_final_value(option, settings[..at], value)
     invariant every wanted: Value {
       if at > 0 and stand_for_value(settings, option, wanted) {
         if wanted is :list(items) and not items.is_empty() {
@@ -233,7 +236,7 @@ pub fn check_record(table: Table, record: Record) fails Problem {
   check_shape(table, record.command, record.values.size)
   for index, value in record.values { check_value(table, record.command, index, value) }
   for operand in record.operands { check_operand(operand) }
-  check_conflicts(table, record.values)
+  check_no_conflict(table, record.values)
   check_required(table, record.command, record.values)
 }
 
@@ -261,7 +264,7 @@ fn check_value(table: Table, command: Size?, index: Size, value: Value) fails Pr
   }
 }
 
-fn check_conflicts(table: Table, values: [Value]) fails Problem {
+fn check_no_conflict(table: Table, values: [Value]) fails Problem {
   proved require values.size == table.options.size
   claim if fails problem { problem.is_within(table.options.size, 0) }
   claim succeeds == has_no_conflict(table, values)
@@ -271,8 +274,8 @@ fn check_conflicts(table: Table, values: [Value]) fails Problem {
     second = table.options[conflict.second]
     if values[conflict.first] != first.default_value
         and values[conflict.second] != second.default_value {
-      one = spelling_for(first, values[conflict.first])
-      other = spelling_for(second, values[conflict.second])
+      one = name_or_negation(first, values[conflict.first])
+      other = name_or_negation(second, values[conflict.second])
       fail Problem(:conflict, "{other} can't be used with {one}", option: conflict.second)
     }
   }
@@ -290,7 +293,7 @@ fn check_required(table: Table, command: Size?, values: [Value]) fails Problem {
   }
 }
 
-// The spelling that gives an option this value.
-fn spelling_for(option: Option, value: Value) -> Text {
+// Whichever of the two gives an option this value, with its dashes.
+fn name_or_negation(option: Option, value: Value) -> Text {
   if option.negation() == value { "--no-{option.name}" } else { "--{option.name}" }
 }

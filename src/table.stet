@@ -49,7 +49,7 @@ pub spec fn are_commands(commands: [Text]) -> Bool {
 
 pub spec fn are_options(options: [Option], command_count: Int) -> Bool {
   every index, option in options {
-    is_usable(option, command_count) and every i in 0..index { not clash(options[i], option) }
+    is_well_formed(option, command_count) and every i in 0..index { not clash(options[i], option) }
   }
 }
 
@@ -74,7 +74,7 @@ pub spec fn is_help_for(help: Help, options: [Option], commands: [Text]) -> Bool
 }
 
 // What a table asks of each option by itself.
-pub spec fn is_usable(option: Option, command_count: Int) -> Bool {
+pub spec fn is_well_formed(option: Option, command_count: Int) -> Bool {
   is_name(option.name)
     and not option.name.bytes.starts_with("no-")
     and (if option.letter is some(letter) { ' ' < letter < 0x7f and letter != '-' })
@@ -113,7 +113,7 @@ export fn Table.new(options: [Option], commands: [Text] = [], conflicts: [Confli
 
   check_commands(commands)
   check_options(options, commands.size)
-  check_conflicts(conflicts, options)
+  check_declared_conflicts(conflicts, options)
   Table { options, commands, conflicts }
 }
 
@@ -177,7 +177,7 @@ fn check_options(options: [Option], command_count: Size) fails Problem {
   }
 }
 
-fn check_conflicts(conflicts: [Conflict], options: [Option]) fails Problem {
+fn check_declared_conflicts(conflicts: [Conflict], options: [Option]) fails Problem {
   claim succeeds == are_conflicts(conflicts, options)
 
   if not conflicts.all(conflict => conflict.is_within(options.size)) {
@@ -205,7 +205,7 @@ fn clash(a: Option, b: Option) -> Bool {
 }
 
 fn option_flaw(option: Option, command_count: Size) -> Str? {
-  claim (result is none) == is_usable(option, command_count)
+  claim (result is none) == is_well_formed(option, command_count)
 
   if not is_name(option.name) { return needs_name }
   if option.name.starts_with("no-") { return "can't begin with no-, which is for negations" }

@@ -39,13 +39,15 @@ fn write_setting(table: Table, setting: Setting) -> List<u8> {
   match setting.change {
     :set(:flag(true)) | :increment => concat(["--", option.name])
     :set(:flag(false)) | :set(:unset) | :set(:list(_)) => concat(["--no-", option.name])
-    :set(:number(number)) => with_value(option, "{number}")
-    :set(:text(text)) | :append(text) => with_value(option, text)
+    :set(:number(number)) => write_with_value(option, "{number}")
+    :set(:text(text)) | :append(text) => write_with_value(option, text)
     :set(:choice(index)) => {
       :choice(words) = option.kind else panic("only a choice is set to a word")
-      with_value(option, words[index])
+      write_with_value(option, words[index])
     }
   }
 }
 
-fn with_value(option: Option, text: [u8]) -> List<u8> { concat(["--", option.name, "=", text]) }
+fn write_with_value(option: Option, text: [u8]) -> List<u8> {
+  concat(["--", option.name, "=", text])
+}
