@@ -116,6 +116,7 @@ pub proof fn applies_after_a_whole_list(table: Table, arguments: [[u8]], at: Siz
   require at < arguments.size, arguments[at].size > 2, arguments[at].starts_with("--")
   require every argument in arguments[..at] { argument != "--" }
 
+  // The next claim covers this one, which stays since it's the one about a call that C makes.
   claim if parse(table, arguments[..at]) returns before {
     is_long_option(table, arguments, at, before.command, arguments[at][2..].cut('=').0)
   }

@@ -10,12 +10,17 @@ import ./table { Table, help_name }
 // Finds the spelling for what was typed between `--` and any `=`. `command` is the subcommand that
 // came before it, if any.
 pub fn find_spelling(table: Table, command: Size?, typed: [u8]) -> Spelling fails Problem {
-  claim if succeeds { is_accepted(table, command, result) }
   claim if succeeds { suggest.is_unused() }
   claim if fails problem { problem.is_within(table.options.size, 0) }
 
-  // **Abbreviations.** What's accepted is a full spelling, or the start of exactly one. So no slip
-  // is ever corrected.
+  // It accepts just the words that mean a spelling, and returns that spelling.
+  claim if succeeds { means(table, command, typed, result) }
+  claim every spelling: Spelling {
+    if means(table, command, typed, spelling) { succeeds and result == spelling }
+  }
+
+  // The next two follow from those, but stay to catch a slip in `means`, which the grammar uses
+  // too. What's accepted is a full spelling, or the start of exactly one, so no typo is corrected.
   claim if succeeds {
     is_in_full(table, result, typed) or fits_only(table, command, result, typed)
   }
@@ -25,12 +30,6 @@ pub fn find_spelling(table: Table, command: Size?, typed: [u8]) -> Spelling fail
     if is_accepted(table, command, spelling) and is_in_full(table, spelling, typed) {
       succeeds and result == spelling
     }
-  }
-
-  // So is an abbreviation that fits exactly one, unless it's empty or is itself a name.
-  claim if succeeds { means(table, command, typed, result) }
-  claim every spelling: Spelling {
-    if means(table, command, typed, spelling) { succeeds and result == spelling }
   }
 
   // No name begins with `no-`, so what does can only be a negation.
