@@ -13,7 +13,7 @@ hosts/c/batch.c is a small batch runner. That command starts two workers, and pr
 
 `dist/batch --help` and `dist/batch run --help` print its help pages.
 
-`stet release` proves the claims and runs the tests, which takes a minute or two the first time. While you edit, `stet build` takes the same arguments and is quicker, since it skips those. So its header lists every claim as "not proved", which only means that this build didn't try. test/hosts.sh leaves such a build in dist/c.
+`stet release` proves the claims and runs the tests, which takes a minute or two the first time. While you edit, `stet build` takes the same arguments and is quicker, since it skips those. So its header lists every claim as "not proved", which only means that this build didn't try.
 
 ## Call it
 This program prints the arguments for running itself again with `--jobs` doubled, so `-j4 --color` gives `--jobs=8`. It builds as batch.c does.
@@ -162,5 +162,5 @@ The values that C passes in are tested for bad tags, negative indexes, and names
 - That the grammar, and the descriptions of tables and edits, say what this page and NOTES.md say. There are examples of each. The parser is also compared with a separate plain model, on generated lists and tables.
 - Which reason, option and argument a problem names, the wording of its message, and which spelling is suggested for a slip. Generated slips are tried in several alphabets, and every letter against its other case. The messages for a misplaced option, a conflict and a missing option are also checked on generated tables. So is the rule that a missing option is reported after any other fault, and is the first in the table, and which required option a table is refused for when several are in conflicts.
 - A page's text: its layout, filling and order, the spellings, limits, defaults, conflicts and "Required." lines that it prints, and that no line ends in a space. There are examples, and tests/truth.tests reads the pages of generated tables and tries what they say on the parser.
-- include/argot_main.h and the C callers. test/hosts.sh runs them, under Valgrind if it's installed, and also parses 200,000 arguments against 1,000 options, which takes a second or two if every one is abbreviated. It makes a page with a million words and 100,000 conflicts too, and checks that the batch runner's lines come out whole in a file, in a pipe and on a terminal.
+- include/argot_main.h and the C callers. The scripts in test/ run them, under Valgrind if it's installed. One parses 200,000 arguments against 1,000 options, which takes a second or two if every one is abbreviated. It makes a page with a million words and 100,000 conflicts too, and another checks that the batch runner's lines come out whole in a file, in a pipe and on a terminal.
 - This page's build commands and its C example, by slow/readme.sh, which has to be run by hand.

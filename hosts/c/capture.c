@@ -15,7 +15,7 @@ typedef struct {
 } Ends;
 
 static Ends open_file(void) {
-  char path[] = "dist/capture-XXXXXX";
+  char path[] = "tmp/capture-XXXXXX";
   int writing = mkstemp(path);
   int reading = open(path, O_RDONLY);
   EXPECT(writing >= 0 && reading >= 0 && unlink(path) == 0);
