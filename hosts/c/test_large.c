@@ -1,5 +1,6 @@
 // Runs each call on more than a real command line can hold (Linux usually allows 2 MB in all, and
 // 128 KB in one argument), with a table of a thousand options. It prints how long each call took.
+// Each test makes its own options and arguments, so they may run in any order.
 #include <stdio.h>
 #include <time.h>
 
@@ -9,46 +10,67 @@
 enum { OPTION_COUNT = 1000, ARGUMENT_COUNT = 200000, WORD_SIZE = 32, LONG_SIZE = 2000000 };
 enum { CONFLICT_COUNT = 100 * OPTION_COUNT };
 
-static char names[OPTION_COUNT][WORD_SIZE];
-static argot_Option options[OPTION_COUNT];
-static char words[ARGUMENT_COUNT][WORD_SIZE];
-static char *argv[ARGUMENT_COUNT + 2] = {"test"};
-static char long_word[LONG_SIZE + 1];
-
 static void lap(const char *what) {
   static clock_t last;
   printf("%6.3f s  %s\n", (double)(clock() - last) / CLOCKS_PER_SEC, what);
   last = clock();
 }
 
-// Option 0 is a count, -v, and the rest are lists with names such as --o017-items.
-static argot_Table make_table(void) {
-  options[0] = (argot_Option){.name = ARGOT_NAME("verbose"), .letter = ARGOT_LETTER('v'),
-                              .kind = ARGOT_KIND_COUNT(INT64_MAX), .default_value = ARGOT_NUMBER(0)};
+static void *allocate(size_t size) {
+  void *zeros = calloc(1, size);
+  EXPECT(zeros);
+  return zeros;
+}
+
+typedef struct {
+  argot_Option rows[OPTION_COUNT];
+  char names[OPTION_COUNT][WORD_SIZE];
+} Options;
+
+// Option 0 is a count, -v, and the rest are lists with names such as --o017-items. Free the result.
+static Options *many_options(bool are_lists_required) {
+  Options *options = allocate(sizeof *options);
+  options->rows[0] = (argot_Option){.name = ARGOT_NAME("verbose"), .letter = ARGOT_LETTER('v'),
+                                    .kind = ARGOT_KIND_COUNT(INT64_MAX), .default_value = ARGOT_NUMBER(0)};
   for (int i = 1; i < OPTION_COUNT; i++) {
-    size_t size = (size_t)sprintf(names[i], "o%03d-items", i);
-    options[i] = (argot_Option){.name = {names[i], size, 0}, .kind = ARGOT_KIND_LIST,
-                                .default_value = ARGOT_EMPTY_LIST};
+    size_t size = (size_t)sprintf(options->names[i], "o%03d-items", i);
+    options->rows[i] = (argot_Option){.name = {options->names[i], size, 0}, .kind = ARGOT_KIND_LIST,
+                                      .default_value = ARGOT_EMPTY_LIST, .is_required = are_lists_required};
   }
 
+  return options;
+}
+
+static argot_Table make_table(bool are_lists_required) {
+  Options *options = many_options(are_lists_required);
   argot_TableOrProblem made =
-    argot_Table_new((argot_OptionSlice)ARGOT_ALL(options), (argot_TextSlice){0}, (argot_ConflictSlice){0});
+    argot_Table_new((argot_OptionSlice)ARGOT_ALL(options->rows), (argot_TextSlice){0}, (argot_ConflictSlice){0});
   EXPECT(made.kind == argot_TableOrProblem_ok);
+  free(options);
   return made.ok;
 }
 
-// `format` makes an argument from an option's number.
-static argot_Record parse_many(const argot_Table *table, const char *format) {
+typedef struct {
+  char *argv[ARGUMENT_COUNT + 2];
+  char words[ARGUMENT_COUNT][WORD_SIZE];
+} Arguments;
+
+// `format` makes an argument from an option's number. Free the result.
+static Arguments *many_arguments(const char *format) {
+  Arguments *arguments = allocate(sizeof *arguments);
+  arguments->argv[0] = "test";
   for (int i = 0; i < ARGUMENT_COUNT; i++) {
-    sprintf(words[i], format, 1 + i % (OPTION_COUNT - 1));
-    argv[i + 1] = words[i];
+    sprintf(arguments->words[i], format, 1 + i % (OPTION_COUNT - 1));
+    arguments->argv[i + 1] = arguments->words[i];
   }
 
-  return accepted(argot_parse_argv(table, ARGUMENT_COUNT + 1, argv));
+  return arguments;
 }
 
 static void test_many_arguments(const argot_Table *table, const char *format) {
-  argot_Record record = parse_many(table, format);
+  Arguments *arguments = many_arguments(format);
+  argot_Record record = accepted(argot_parse_argv(table, ARGUMENT_COUNT + 1, arguments->argv));
+  free(arguments);
   lap(format);
 
   argot_Record copy = accepted(argot_edited(table, &record, (argot_EditSlice){0}));
@@ -62,6 +84,7 @@ static void test_many_arguments(const argot_Table *table, const char *format) {
 }
 
 static void test_long_argument(const argot_Table *table) {
+  char *long_word = allocate(LONG_SIZE + 1);
   char *one[] = {"test", long_word, NULL};
   memset(long_word, 'v', LONG_SIZE);
   long_word[0] = '-';
@@ -82,6 +105,7 @@ static void test_long_argument(const argot_Table *table) {
   EXPECT(problem.message.size == strlen("unknown option '--'") + 3 * (LONG_SIZE - 2) && !problem.suggestion.is_some);
   argot_drop_Problem(&problem);
   lap("one that's all escapes");
+  free(long_word);
 }
 
 // Every option conflicts with a hundred others.
@@ -96,15 +120,21 @@ static argot_ConflictSlice many_conflicts(void) {
 
 // The program's description is a million words.
 static void test_help(void) {
-  for (int i = 0; i < LONG_SIZE; i++) long_word[i] = i % 2 ? ' ' : 'a';
-  argot_Program program = {.name = ARGOT_NAME("test"), .description = {long_word, LONG_SIZE, 0}};
-  argot_TableOrProblem made = argot_Table_with_help(&program, (argot_OptionSlice)ARGOT_ALL(options),
+  char *description = allocate(LONG_SIZE);
+  for (int i = 0; i < LONG_SIZE; i++) description[i] = i % 2 ? ' ' : 'a';
+  Options *options = many_options(false);
+  argot_Program program = {.name = ARGOT_NAME("test"), .description = {description, LONG_SIZE, 0}};
+  argot_TableOrProblem made = argot_Table_with_help(&program, (argot_OptionSlice)ARGOT_ALL(options->rows),
                                                     (argot_CommandSlice){0}, many_conflicts());
   EXPECT(made.kind == argot_TableOrProblem_ok);
+  free(options);
+  free(description);
 
-  argv[ARGUMENT_COUNT] = "--he";
-  for (int i = 1; i < ARGUMENT_COUNT; i++) argv[i] = i % 2 ? "-v" : "--o001-items=x";
-  argot_ParsedOrProblem parsed = argot_parse_argv_with_help(&made.ok, ARGUMENT_COUNT + 1, argv);
+  Arguments *arguments = many_arguments("--o001-items=x");
+  for (int i = 1; i < ARGUMENT_COUNT; i += 2) arguments->argv[i] = "-v";
+  arguments->argv[ARGUMENT_COUNT] = "--he";
+  argot_ParsedOrProblem parsed = argot_parse_argv_with_help(&made.ok, ARGUMENT_COUNT + 1, arguments->argv);
+  free(arguments);
   EXPECT(parsed.kind == argot_ParsedOrProblem_ok && parsed.ok.kind == argot_Parsed_help);
   lap("help after many arguments");
 
@@ -119,32 +149,35 @@ static void test_help(void) {
   argot_drop_Table(&made.ok);
 }
 
-// Every list is required.
 static void test_required(void) {
-  for (int i = 1; i < OPTION_COUNT; i++) options[i].is_required = true;
-  argot_TableOrProblem made =
-    argot_Table_new((argot_OptionSlice)ARGOT_ALL(options), (argot_TextSlice){0}, (argot_ConflictSlice){0});
-  EXPECT(made.kind == argot_TableOrProblem_ok);
+  argot_Table table = make_table(true);
   lap("a table of required options");
 
-  test_many_arguments(&made.ok, "--o%03d-items=x");
+  test_many_arguments(&table, "--o%03d-items=x");
 
-  argv[ARGUMENT_COUNT] = "--no-o999-items";
-  argot_Problem problem = refused(argot_parse_argv(&made.ok, ARGUMENT_COUNT + 1, argv));
+  Arguments *arguments = many_arguments("--o%03d-items=x");
+  arguments->argv[ARGUMENT_COUNT] = "--no-o999-items";
+  argot_Problem problem = refused(argot_parse_argv(&table, ARGUMENT_COUNT + 1, arguments->argv));
+  free(arguments);
   EXPECT(problem.reason == argot_Reason_missing_option && problem.option.value == OPTION_COUNT - 1);
   argot_drop_Problem(&problem);
   lap("the last one missing");
 
-  argot_drop_Table(&made.ok);
+  argot_drop_Table(&table);
+}
 
-  made = argot_Table_new((argot_OptionSlice)ARGOT_ALL(options), (argot_TextSlice){0}, many_conflicts());
+static void test_required_in_conflicts(void) {
+  Options *options = many_options(true);
+  argot_TableOrProblem made =
+    argot_Table_new((argot_OptionSlice)ARGOT_ALL(options->rows), (argot_TextSlice){0}, many_conflicts());
+  free(options);
   EXPECT(made.kind == argot_TableOrProblem_failed && made.failed.option.is_some && made.failed.option.value == 1);
   argot_drop_Problem(&made.failed);
   lap("required options in conflicts");
 }
 
 int main(void) {
-  argot_Table table = make_table();
+  argot_Table table = make_table(false);
   lap("the table");
 
   test_many_arguments(&table, "file%d");
@@ -155,4 +188,5 @@ int main(void) {
 
   test_help();
   test_required();
+  test_required_in_conflicts();
 }
