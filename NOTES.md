@@ -39,11 +39,6 @@ These are the ones that neither SPEC.md nor README.md gives.
 - A global option is required with or without a subcommand, and hiding an option doesn't make it any less required. A subcommand or an operand is never required, so the caller checks for those.
 - In parsing, writing and editing alike, a missing option is reported only if there's no other fault, such as a conflict or a count that's given too often. The problem names the first that's missing in the table's order, and has no suggestion.
 
-### Editing and writing
-- An edit that appends to a list keeps what the list has, even if that's its default.
-- A record has to be valid before and after its edits, but not between them. A change of subcommand resets the options that don't belong to the new one, and changing back doesn't restore them. The edits have to set what the new one requires.
-- A written list uses full names, as in `--jobs=4`, and never letters or abbreviations, so it keeps its meaning if the table later gains an option.
-
 ### Messages and suggestions
 - An option that's typed in the wrong place is refused with every subcommand that has that spelling or letter. A negation that none of them has is an unknown option.
 - A conflict's message says `--no-NAME` for an option that's off, zero or empty.
